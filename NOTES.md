@@ -1,0 +1,15 @@
+# Notes
+
+## Open questions about the spec
+- **Who may paint?** The spec doesn't say. If callers could sign themselves up, a new name would be a new allowance. So anyone may watch, and a moderator enrolls each painter.
+- **What bounds a fill?** We take it to be a number of pixels, which the caller gives. A larger area is refused, and not clipped.
+- **Can a strike be undone?** We take "removal from the history" at its word, so it can't.
+
+## Rules that must always hold
+1. Nobody spends more paint than they have.
+2. A fill is applied whole or refused whole, and so is a line. A refusal costs nothing.
+3. Every pixel shows its latest surviving mark, or is blank if it has none.
+4. A strike removes just that painter's marks in that span, so it never disturbs a pixel that someone else painted afterward.
+5. Panning back to a tile always brings it fully up to date, by changed pixels or the whole tile, whichever is smaller.
+6. Only a moderator can strike, and nobody paints under a name without its token.
+7. What the server has confirmed survives a crash.
