@@ -1,0 +1,37 @@
+# The protocol
+
+A client connects over TCP and sends the four bytes `50 49 58 01` ("PIX", and the version). The server answers HELLO. After that, both sides send *frames*: a `u16` size, and then a body of that many bytes, whose first byte is its kind.
+
+Numbers are unsigned and big-endian. A `text` is a `u8` size and then that many bytes of UTF-8.
+
+Each request gets one reply, in order, and a client needn't wait for it before sending the next. A connection that's silent for five minutes is closed.
+
+## Requests
+
+| Kind | Name | Fields | Who may send it | Reply |
+|-|-|-|-|-|
+| `01` | SIGN_IN | `token: text` | anyone | OK |
+| `10` | ENROLL | `name: text` | a moderator | ENROLLED |
+
+- **SIGN_IN** makes the connection a painter's or a moderator's, in place of what it was.
+- **ENROLL** adds a painter, whose name is 1 to 32 of `a-z`, `0-9`, `_` and `-`. If the name is already enrolled, it gets a new token, and the old one stops working.
+
+## Replies
+
+| Kind | Name | Fields |
+|-|-|-|
+| `80` | HELLO | |
+| `81` | OK | |
+| `82` | REFUSED | `reason: u8` |
+| `90` | ENROLLED | `token: text` |
+
+| Reason | Name | Meaning |
+|-|-|-|
+| 1 | malformed | That wasn't a greeting or a request. The server closes the connection. |
+| 2 | bad_token | The token is wrong, or has been replaced. The server closes the connection. |
+| 3 | forbidden | The connection isn't signed in with the role that the request needs. |
+| 4 | out_of_range | A field has a value that isn't allowed. |
+| 5 | try_later | The server is full, or its disk is failing. |
+| 6 | unconfirmed | Saving failed, and the request was either done whole or not at all. |
+
+A refused request changes nothing, unless the reason is `unconfirmed`.

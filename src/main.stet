@@ -1,0 +1,41 @@
+// canvas --listen HOST:PORT
+//
+// A server for one huge shared picture. The variable MODERATORS has the moderators' names and
+// tokens, and DATA names the folder that the picture is saved in.
+import cli
+import net
+import system
+import tasks
+import server/config
+import server/listener
+import server/saved_state
+import server/saved_state_disk
+import ./state { database }
+import ./talk
+
+data Options is cli.Cli {
+  listen: net.Address,  // where clients connect
+}
+
+fn serve(address: net.Address, setup: talk.Setup) {
+  has_listened = listener.serve(
+    address.host,
+    address.port,
+    talk.options,
+    port => Console.line("listening on {address.line_with_port(port)}"),
+    connection => talk.handle_connection(edit connection, setup),
+    talk.send_goodbye,
+  )
+  if not has_listened { tasks.quit(1) }
+}
+
+// The exit code is 2 for a bad setting, 3 if the data is in use, 4 if it's damaged, and 1 for any
+// other failure.
+fn main() {
+  system.private_file_modes()  // so that this machine's other users can't read what it saves
+  options = cli.read<Options>("canvas")
+  setup = talk.Setup { moderators: config.tokens_from_env("MODERATORS") }
+  with saved_state.Store = saved_state_disk.open(database) {
+    database.upkeep().run(() => serve(options.listen, setup))
+  }
+}

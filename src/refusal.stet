@@ -1,0 +1,10 @@
+// The reasons that a request can be refused, each with its code in the protocol.
+
+pub table Refusal | code: u8 {
+  malformed       | 1  // The frame isn't a request.
+  bad_token       | 2  // The token is wrong, or has been replaced.
+  forbidden       | 3  // The caller isn't signed in with the role that the request needs.
+  out_of_range    | 4  // A field has a value that the protocol doesn't allow.
+  try_later       | 5  // The server is full or its disk is failing, and nothing was done.
+  unconfirmed     | 6  // Saving failed in a way that may have kept the whole change.
+}

@@ -1,0 +1,32 @@
+// Helpers for the tests that run the real main on a simulated network, disk and clock.
+import server/scenarios { write_bytes }
+import /test/support/client { Message }
+
+pub const moderator_token = "the-moderators-long-token"
+
+// Sends bytes on the named connection, which stays open, and returns the messages that arrive.
+pub fn send(connection: Str, bytes: [u8]) -> List<Message> {
+  var input = copy write_bytes(connection, bytes, 2s).bytes()
+  client.take_messages(edit input)
+}
+
+// Like `send`, but the server has to close the connection afterward.
+pub fn send_last(connection: Str, bytes: [u8]) -> List<Message> {
+  reply = write_bytes(connection, bytes, 2s)
+  expect reply.is_closed()
+  var input = copy reply.bytes()
+  client.take_messages(edit input)
+}
+
+pub fn connect(connection: Str) { expect send(connection, client.greeting) is [:hello] }
+
+pub fn connect_as(connection: Str, token: Str) {
+  connect(connection)
+  expect send(connection, client.sign_in(token)) == [:ok]
+}
+
+// Has the moderator on the connection "mod" enroll a painter, and returns their token.
+pub fn enroll(name: Str) -> Text {
+  [:enrolled(token)] = send("mod", client.enroll(name)) else panic("the painter wasn't enrolled")
+  token
+}
