@@ -11,18 +11,21 @@ Each request gets one reply, in order, and a client needn't wait for it before s
 | Kind | Name | Fields | Who may send it | Reply |
 |-|-|-|-|-|
 | `01` | SIGN_IN | `token: text` | anyone | OK |
+| `02` | CHECK_PAINT | | a painter | PAINT |
 | `10` | ENROLL | `name: text` | a moderator | ENROLLED |
 
 - **SIGN_IN** makes the connection a painter's or a moderator's, in place of what it was.
-- **ENROLL** adds a painter, whose name is 1 to 32 of `a-z`, `0-9`, `_` and `-`. If the name is already enrolled, it gets a new token, and the old one stops working.
+- **CHECK_PAINT** asks how much paint the painter has. They start with HELLO's `capacity`, and get a unit back every `refill_ms`, up to that much.
+- **ENROLL** adds a painter, whose name is 1 to 32 of `a-z`, `0-9`, `_` and `-`. If the name is already enrolled, it gets a new token, and the old one stops working, even on open connections. Its paint stays as it was.
 
 ## Replies
 
 | Kind | Name | Fields |
 |-|-|-|
-| `80` | HELLO | |
+| `80` | HELLO | `capacity: u32`, `refill_ms: u32` |
 | `81` | OK | |
 | `82` | REFUSED | `reason: u8` |
+| `83` | PAINT | `available: u32` |
 | `90` | ENROLLED | `token: text` |
 
 | Reason | Name | Meaning |

@@ -1,4 +1,4 @@
-// canvas --listen HOST:PORT
+// canvas --listen HOST:PORT [--paint UNITS] [--refill INTERVAL]
 //
 // A server for one huge shared picture. The variable MODERATORS has the moderators' names and
 // tokens, and DATA names the folder that the picture is saved in.
@@ -10,11 +10,14 @@ import server/config
 import server/listener
 import server/saved_state
 import server/saved_state_disk
+import ./paint { Amount, Interval, Ration }
 import ./state { database }
 import ./talk
 
 data Options is cli.Cli {
-  listen: net.Address,  // where clients connect
+  listen: net.Address,    // where clients connect
+  paint: Amount = 4096,   // the most paint that a painter can hold, in pixels
+  refill: Interval = 1s,  // how long one pixel's paint takes to come back
 }
 
 fn serve(address: net.Address, setup: talk.Setup) {
@@ -34,7 +37,11 @@ fn serve(address: net.Address, setup: talk.Setup) {
 fn main() {
   system.private_file_modes()  // so that this machine's other users can't read what it saves
   options = cli.read<Options>("canvas")
-  setup = talk.Setup { moderators: config.tokens_from_env("MODERATORS") }
+  setup = talk.Setup {
+    moderators: config.tokens_from_env("MODERATORS"),
+    ration: Ration { capacity: options.paint, refill_interval: options.refill },
+  }
+
   with saved_state.Store = saved_state_disk.open(database) {
     database.upkeep().run(() => serve(options.listen, setup))
   }

@@ -5,11 +5,20 @@ import ./scenes { connect, connect_as, enroll, moderator_token, send, send_last 
 
 with scenarios
 
-// Starts the server, signs a moderator in on the connection "mod", and runs `scenario`.
+// Starts the server, signs a moderator in on the connection "mod", and runs `scenario`. Painters
+// have 100 units of paint, and get one back each hour.
 fn with_server(scenario: fn()) {
   scenarios.run(
     main,
-    settings: ["--listen", "127.0.0.1:8090", "MODERATORS=mod:{moderator_token}"],
+    settings: [
+      "--listen",
+      "127.0.0.1:8090",
+      "--paint",
+      "100",
+      "--refill",
+      "1h",
+      "MODERATORS=mod:{moderator_token}",
+    ],
     () => {
       connect_as("mod", moderator_token)
       scenario()
@@ -73,5 +82,15 @@ test "enrolling a painter again replaces their token, even across a power failur
     start([])
     connect_as("ann", second_token)
     expect send("ann", client.sign_in(first_token)) == [:refused("bad_token")]
+  })
+}
+
+// ## Paint
+
+test "a caller is told the ration, and a new painter has all of it" {
+  with_server(() => {
+    expect send("ann", client.greeting) is [:hello(100, 3_600_000)]
+    expect send("ann", client.check_paint()) == [:refused("forbidden")]
+    expect send("ann", client.sign_in(enroll("ann")) + client.check_paint()) == [:ok, :paint(100)]
   })
 }

@@ -1,7 +1,9 @@
-// The people who may paint, and the tokens that they sign in with.
+// The people who may paint, with their tokens and their paint.
 import codec
 import sha256
 import server/store
+import ./paint { Allowance, Amount, Ration }
+import ./refusal { Refusal }
 
 const max_name_size = 32
 const token_random_bytes = 16
@@ -15,7 +17,7 @@ fn has_only_name_bytes(text: Str) -> Bool {
 
 type TokenHash = [u8; 32]
 
-data Painter { token_hash: TokenHash }
+data Painter { token_hash: TokenHash, allowance: Allowance }
 data PainterIndexes { token_hash: store.Index<TokenHash> }
 
 PainterIndexes is store.Indexes<Name, Painter> {
@@ -32,17 +34,33 @@ pub Painters is store.Tables
 
 pub fn Painters.new() -> Painters { Painters {} }
 
-// Shows that a caller gave a painter's token. Only `sign_in` makes one.
-pub type Badge { pub readonly name: Name }
+// Shows that a caller gave a painter's token. Only `sign_in` makes one. A connection can outlive
+// its token, so a badge is checked again at each use.
+pub type Badge { pub readonly name: Name, token_hash: TokenHash }
 
 pub fn new_token() -> Text { codec.hex(Random.bytes(token_random_bytes)) }
 
-// Adds a painter, or replaces the token of one who is already enrolled.
-pub fn Painters.enroll(edit self, name: Name, token: Str) {
-  @by_name.put(name, Painter { token_hash: sha256.sha256(token) })
+// Adds a painter, or replaces the token of one who is already enrolled and leaves their paint
+// alone.
+pub fn Painters.enroll(edit self, name: Name, token: Str, ration: Ration, now: Moment) {
+  allowance = @by_name.get(name)?.allowance else Allowance.full(ration, now)
+  @by_name.put(name, Painter { token_hash: sha256.sha256(token), allowance })
 }
 
 pub fn Painters.sign_in(self, token: Str) -> Badge? {
-  (name, _) = try @by_name.find(it => it.token_hash, sha256.sha256(token))
-  Badge { name }
+  token_hash = sha256.sha256(token)
+  (name, _) = try @by_name.find(it => it.token_hash, token_hash)
+  Badge { name, token_hash }
+}
+
+fn Painters.holder_of(self, badge: Badge) -> Painter {
+  if @by_name.get(badge.name) is some(painter) and painter.token_hash == badge.token_hash {
+    return painter
+  }
+
+  fail Refusal.bad_token
+}
+
+pub fn Painters.available_paint(self, badge: Badge, ration: Ration, now: Moment) -> Amount {
+  @holder_of(badge).allowance.available(ration, now)
 }

@@ -1,14 +1,20 @@
 // Reads requests from bytes, and writes replies as bytes. PROTOCOL.md has the layouts.
 import cursor { Cursor }
+import ./paint { Amount, Ration }
 import ./painters { Name }
 import ./refusal { Refusal }
 
 // What a client sends first. The last byte is the protocol's version.
 pub const greeting: [u8; 4] = ['P', 'I', 'X', 1]
 
-pub type Request = sign_in(token: Text) | enroll(Name)
+pub type Request = sign_in(token: Text) | check_paint | enroll(Name)
 
-pub type Reply = hello | ok | refused(Refusal) | enrolled(token: Text)
+pub type Reply =
+  | hello(Ration)
+  | ok
+  | refused(Refusal)
+  | paint(available: Amount)
+  | enrolled(token: Text)
 
 // ## Requests
 
@@ -23,6 +29,7 @@ pub fn parse(body: [u8]) -> Request fails Refusal {
 fn read_request(edit fields: Cursor) -> Request {
   match fields.u8() {
     0x01 => :sign_in(read_text(edit fields))
+    0x02 => :check_paint
     0x10 => :enroll(read_name(edit fields))
     else => fail Refusal.malformed
   }
@@ -41,9 +48,13 @@ fn read_name(edit fields: Cursor) -> Name {
 
 pub fn Reply.frame(self) -> List<u8> {
   match self {
-    :hello => frame(0x80, _ => {})
+    :hello(ration) => frame(0x80, body => {
+      body.put_be32(u32(ration.capacity))
+      body.put_be32(u32(ration.refill_interval.ms()))
+    })
     :ok => frame(0x81, _ => {})
     :refused(reason) => frame(0x82, body => body.push(reason.code))
+    :paint(available) => frame(0x83, body => body.put_be32(u32(available)))
     :enrolled(token) => frame(0x90, body => put_text(edit body, token))
   }
 }

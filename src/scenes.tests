@@ -18,7 +18,7 @@ pub fn send_last(connection: Str, bytes: [u8]) -> List<Message> {
   client.take_messages(edit input)
 }
 
-pub fn connect(connection: Str) { expect send(connection, client.greeting) is [:hello] }
+pub fn connect(connection: Str) { expect send(connection, client.greeting) is [:hello(..)] }
 
 pub fn connect_as(connection: Str, token: Str) {
   connect(connection)

@@ -6,6 +6,7 @@ import server/auth_throttle
 import server/config
 import server/listener { Connection }
 import server/rules
+import ./paint { Ration }
 import ./painters { Badge, Name }
 import ./protocol { Reply, Request }
 import ./refusal { Refusal }
@@ -19,7 +20,7 @@ pub const options: listener.Options = listener.Options {
 }
 
 // What the operator chose at startup.
-pub data Setup { moderators: config.Tokens }
+pub data Setup { moderators: config.Tokens, ration: Ration }
 
 type Role = visitor | painter(Badge) | moderator(name: Text)
 type Session { role: Role = :visitor }
@@ -30,7 +31,7 @@ pub fn handle_connection(edit connection: Connection, setup: Setup) {
     return connection.send(Reply.refused(:malformed).frame())
   }
 
-  connection.send(Reply.hello.frame())
+  connection.send(Reply.hello(setup.ration).frame())
   var session = Session {}
   loop {
     connection.mark_idle()  // A shutdown doesn't wait for a connection that is between requests.
@@ -74,8 +75,16 @@ fn Session.respond(
       @role = role_of(token, connection.socket, setup.moderators)
       :ok
     }
-    :enroll(name) => enroll(@moderator(), name)
+    :check_paint => {
+      :paint(database.state().painters.available_paint(@badge(), setup.ration, Clock.now()))
+    }
+    :enroll(name) => enroll(@moderator(), name, setup.ration)
   }
+}
+
+fn Session.badge(self) -> Badge {
+  :painter(badge) = @role else fail Refusal.forbidden
+  badge
 }
 
 fn Session.moderator(self) -> Text {
@@ -92,10 +101,10 @@ fn role_of(token: Str, socket: net.Conn, moderators: config.Tokens) -> Role {
   }
 }
 
-fn enroll(moderator: Str, name: Name) -> Reply {
+fn enroll(moderator: Str, name: Name, ration: Ration) -> Reply {
   token = painters.new_token()
   database.change(rules.no_caller(), (state, tx) => {
-    state.painters.enroll(name, token)
+    state.painters.enroll(name, token, ration, tx.now)
     tx.log_after_commit("{moderator} enrolled {name}")
   })
 

@@ -18,11 +18,18 @@ fn sized(text: Str) -> List<u8> { concat([[u8(text.size)], text]) }
 
 pub fn sign_in(token: Str) -> List<u8> { frame(concat([[0x01], sized(token)])) }
 
+pub fn check_paint() -> List<u8> { frame([0x02]) }
+
 pub fn enroll(name: Str) -> List<u8> { frame(concat([[0x10], sized(name)])) }
 
 // ## What the server sends
 
-pub type Message = hello | ok | refused(reason: Text) | enrolled(token: Text)
+pub type Message =
+  | hello(capacity: Int, refill_ms: Int)
+  | ok
+  | refused(reason: Text)
+  | paint(available: Int)
+  | enrolled(token: Text)
 
 const reasons: List<Text> = [
   "malformed", "bad_token", "forbidden", "out_of_range", "try_later", "unconfirmed",
@@ -44,9 +51,10 @@ pub fn take_messages(edit input: List<u8>) -> List<Message> {
 
 fn read_message(edit fields: Cursor) -> Message {
   match fields.u8() {
-    0x80 => :hello
+    0x80 => :hello(fields.be32(), fields.be32())
     0x81 => :ok
     0x82 => :refused(reasons[fields.u8() - 1])
+    0x83 => :paint(fields.be32())
     0x90 => :enrolled(read_text(edit fields))
     else => panic("a frame is of an unknown kind")
   }
