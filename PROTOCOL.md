@@ -2,9 +2,21 @@
 
 A client connects over TCP and sends the four bytes `50 49 58 01` ("PIX", and the version). The server answers HELLO. After that, both sides send *frames*: a `u16` size, and then a body of that many bytes, whose first byte is its kind.
 
-Numbers are unsigned and big-endian. A `text` is a `u8` size and then that many bytes of UTF-8.
+Numbers are unsigned and big-endian. A `text` is a `u8` size and then that many bytes of UTF-8. A `time` is a `u64` of milliseconds since 1970, by the server's clock.
 
 Each request gets one reply, in order, and a client needn't wait for it before sending the next. A connection that's silent for five minutes is closed.
+
+## The canvas
+
+The canvas is 65,536 pixels each way. A `point` is `x: u16, y: u16`, from the top left. A `color` is a `u8` from this palette, and a pixel with no marks has color 0.
+
+| 0 | 1 | 2 | 3 | 4 | 5 | 6 | 7 |
+|-|-|-|-|-|-|-|-|
+| `ffffff` | `d8d8d8` | `808080` | `1c1c1c` | `ffa8c8` | `d82020` | `f08c18` | `8c5a32` |
+
+| 8 | 9 | 10 | 11 | 12 | 13 | 14 | 15 |
+|-|-|-|-|-|-|-|-|
+| `f4dc28` | `98dc50` | `209c38` | `58d8e0` | `2080d0` | `2028a8` | `c078e0` | `701888` |
 
 ## Requests
 
@@ -12,11 +24,15 @@ Each request gets one reply, in order, and a client needn't wait for it before s
 |-|-|-|-|-|
 | `01` | SIGN_IN | `token: text` | anyone | OK |
 | `02` | CHECK_PAINT | | a painter | PAINT |
+| `04` | DOT | `color`, `point` | a painter | DRAWN |
 | `10` | ENROLL | `name: text` | a moderator | ENROLLED |
+| `11` | INSPECT | `point` | a moderator | MARKS |
 
 - **SIGN_IN** makes the connection a painter's or a moderator's, in place of what it was.
 - **CHECK_PAINT** asks how much paint the painter has. They start with HELLO's `capacity`, and get a unit back every `refill_ms`, up to that much.
+- **DOT** is the smallest *stroke*. A stroke leaves a *mark* on each pixel that it covers, and costs a unit of paint for each, even where the pixel already has that color.
 - **ENROLL** adds a painter, whose name is 1 to 32 of `a-z`, `0-9`, `_` and `-`. If the name is already enrolled, it gets a new token, and the old one stops working, even on open connections. Its paint stays as it was.
+- **INSPECT** lists a pixel's latest 100 marks, with the latest first.
 
 ## Replies
 
@@ -26,7 +42,9 @@ Each request gets one reply, in order, and a client needn't wait for it before s
 | `81` | OK | |
 | `82` | REFUSED | `reason: u8` |
 | `83` | PAINT | `available: u32` |
+| `84` | DRAWN | `cost: u32`, `paint_left: u32` |
 | `90` | ENROLLED | `token: text` |
+| `91` | MARKS | to the end of the frame: `time`, `color`, `painter: text` |
 
 | Reason | Name | Meaning |
 |-|-|-|
@@ -36,5 +54,6 @@ Each request gets one reply, in order, and a client needn't wait for it before s
 | 4 | out_of_range | A field has a value that isn't allowed. |
 | 5 | try_later | The server is full, or its disk is failing. |
 | 6 | unconfirmed | Saving failed, and the request was either done whole or not at all. |
+| 7 | no_paint | The stroke needs more paint than the painter has. |
 
 A refused request changes nothing, unless the reason is `unconfirmed`.

@@ -1,7 +1,8 @@
 // These tests run the real main on a simulated network, disk and clock.
-import server/scenarios { power_loss, start }
+import tasks
+import server/scenarios { move_clock, power_loss, start }
 import /test/support/client
-import ./scenes { connect, connect_as, enroll, moderator_token, send, send_last }
+import ./scenes { connect, connect_as, enroll, join, marks_at, moderator_token, send, send_last }
 
 with scenarios
 
@@ -92,5 +93,80 @@ test "a caller is told the ration, and a new painter has all of it" {
     expect send("ann", client.greeting) is [:hello(100, 3_600_000)]
     expect send("ann", client.check_paint()) == [:refused("forbidden")]
     expect send("ann", client.sign_in(enroll("ann")) + client.check_paint()) == [:ok, :paint(100)]
+  })
+}
+
+// Returns requests for `count` dots in a row.
+fn dots(count: Size, y: Int) -> List<u8> {
+  List.filled_by(count, x => client.dot(3, x, y)).join([])
+}
+
+test "a painter who has run out waits for paint to refill" {
+  with_server(() => {
+    join(["ann"])
+    expect send("ann", dots(101, 0)).last_items(2) is [:drawn(1, 0), :refused("no_paint")]
+    expect marks_at(100, 0) == []
+
+    move_clock(2h)
+    expect send("ann", dots(3, 1)) is [:drawn(1, 1), :drawn(1, 0), :refused("no_paint")]
+  })
+}
+
+test "a painter's connections can't spend the same paint at once" {
+  with_server(() => {
+    token = enroll("ann")
+    for i in 0..3 { connect_as("ann-{i}", token) }
+    _ = send("ann-0", dots(98, 9))
+
+    replies = simulate(only: [], () => tasks.map_index(3, i => send("ann-{i}", dots(2, i))))
+    expect replies.join([]).count(reply => reply is :drawn(..)) == 2
+    expect replies.join([]).count(reply => reply is :refused("no_paint")) == 4
+  })
+}
+
+test "neither a new token nor a restart gives paint back" {
+  with_server(() => {
+    join(["ann"])
+    _ = send("ann", dots(3, 0))
+    token = enroll("ann")
+    power_loss()
+    start([])
+    connect_as("ann again", token)
+    expect send("ann again", client.check_paint()) == [:paint(97)]
+  })
+}
+
+// ## Drawing
+
+test "a pixel keeps each mark, even one in the color that it already had" {
+  with_server(() => {
+    join(["ann", "bob"])
+    expect send("ann", client.dot(15, 65_535, 65_535)) is [:drawn(1, 99)]
+    expect send("bob", client.dot(15, 65_535, 65_535)) is [:drawn(1, 99)]
+    expect send("bob", client.dot(16, 65_535, 65_535)) == [:refused("out_of_range")]
+    expect marks_at(65_535, 65_535) == [("bob", 15), ("ann", 15)]
+  })
+}
+
+test "only a painter can draw, and only a moderator can see who did" {
+  with_server(() => {
+    connect("visitor")
+    join(["ann"])
+    for name in ["visitor", "mod"] {
+      expect send(name, client.dot(1, 0, 0)) == [:refused("forbidden")]
+    }
+
+    for name in ["visitor", "ann"] {
+      expect send(name, client.inspect(0, 0)) == [:refused("forbidden")]
+    }
+  })
+}
+
+test "a replaced token can't draw on a connection that was already open" {
+  with_server(() => {
+    join(["ann"])
+    _ = enroll("ann")
+    expect send_last("ann", client.dot(1, 0, 0)) == [:refused("bad_token")]
+    expect marks_at(0, 0) == []
   })
 }

@@ -64,3 +64,11 @@ fn Painters.holder_of(self, badge: Badge) -> Painter {
 pub fn Painters.available_paint(self, badge: Badge, ration: Ration, now: Moment) -> Amount {
   @holder_of(badge).allowance.available(ration, now)
 }
+
+// Takes `cost` from a painter's paint, and returns how much is left.
+pub fn Painters.charge(edit self, badge: Badge, cost: Size, ration: Ration, now: Moment) -> Amount {
+  painter = @holder_of(badge)
+  allowance = painter.allowance.after_spending(cost, ration, now) else fail Refusal.no_paint
+  @by_name.put(badge.name, Painter { ..painter, allowance })
+  allowance.units
+}

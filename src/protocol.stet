@@ -1,20 +1,26 @@
 // Reads requests from bytes, and writes replies as bytes. PROTOCOL.md has the layouts.
 import cursor { Cursor }
+import ./drawing { Receipt, Stroke }
+import ./geometry { Point }
+import ./history { Mark }
 import ./paint { Amount, Ration }
 import ./painters { Name }
 import ./refusal { Refusal }
+import ./tile { Color }
 
 // What a client sends first. The last byte is the protocol's version.
 pub const greeting: [u8; 4] = ['P', 'I', 'X', 1]
 
-pub type Request = sign_in(token: Text) | check_paint | enroll(Name)
+pub type Request = sign_in(token: Text) | check_paint | draw(Stroke) | enroll(Name) | inspect(Point)
 
 pub type Reply =
   | hello(Ration)
   | ok
   | refused(Refusal)
   | paint(available: Amount)
+  | drawn(Receipt)
   | enrolled(token: Text)
+  | marks(List<Mark>)
 
 // ## Requests
 
@@ -30,10 +36,16 @@ fn read_request(edit fields: Cursor) -> Request {
   match fields.u8() {
     0x01 => :sign_in(read_text(edit fields))
     0x02 => :check_paint
+    0x04 => :draw(Stroke { color: read_color(edit fields), shape: :dot(read_point(edit fields)) })
     0x10 => :enroll(read_name(edit fields))
+    0x11 => :inspect(read_point(edit fields))
     else => fail Refusal.malformed
   }
 }
+
+fn read_point(edit fields: Cursor) -> Point { Point { x: fields.be16(), y: fields.be16() } }
+
+fn read_color(edit fields: Cursor) -> Color { Color.of(fields.u8()) else fail Refusal.out_of_range }
 
 fn read_text(edit fields: Cursor) -> Text {
   size = fields.u8()
@@ -55,7 +67,14 @@ pub fn Reply.frame(self) -> List<u8> {
     :ok => frame(0x81, _ => {})
     :refused(reason) => frame(0x82, body => body.push(reason.code))
     :paint(available) => frame(0x83, body => body.put_be32(u32(available)))
+    :drawn(receipt) => frame(0x84, body => {
+      body.put_be32(u32(receipt.cost))
+      body.put_be32(u32(receipt.paint_left))
+    })
     :enrolled(token) => frame(0x90, body => put_text(edit body, token))
+    :marks(marks) => frame(0x91, body => {
+      for mark in marks { put_mark(edit body, mark) }
+    })
   }
 }
 
@@ -68,4 +87,10 @@ fn frame(kind: u8, put_fields: fn(edit List<u8>)) -> List<u8> {
 fn put_text(edit body: List<u8>, text: Str) {
   body.push(u8(text.size))
   body.extend(text)
+}
+
+fn put_mark(edit body: List<u8>, mark: Mark) {
+  body.put_be64(u64(mark.time.ms()))
+  body.push(mark.color)
+  put_text(edit body, mark.painter)
 }

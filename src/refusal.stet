@@ -7,4 +7,5 @@ pub table Refusal | code: u8 {
   out_of_range    | 4  // A field has a value that the protocol doesn't allow.
   try_later       | 5  // The server is full or its disk is failing, and nothing was done.
   unconfirmed     | 6  // Saving failed in a way that may have kept the whole change.
+  no_paint        | 7  // The stroke needs more paint than the painter has.
 }

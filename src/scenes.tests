@@ -30,3 +30,14 @@ pub fn enroll(name: Str) -> Text {
   [:enrolled(token)] = send("mod", client.enroll(name)) else panic("the painter wasn't enrolled")
   token
 }
+
+// Enrolls each painter, and signs them in on a connection with their name.
+pub fn join(names: [Str]) {
+  for name in names { connect_as(name, enroll(name)) }
+}
+
+// Returns who painted each of a pixel's marks and in what color, with the latest first.
+pub fn marks_at(x: Int, y: Int) -> List<(Text, u8)> {
+  [:marks(marks)] = send("mod", client.inspect(x, y)) else panic("the pixel wasn't inspected")
+  marks.map(mark => (mark.painter, mark.color))
+}

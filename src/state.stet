@@ -1,9 +1,15 @@
 // The saved data, and the rules that every change to it has to follow.
 import server/saved_state
 import server/store
+import ./history { History }
 import ./painters { Painters }
+import ./picture { Picture }
 
-pub type State { pub painters: Painters = Painters() }
+pub type State {
+  pub painters: Painters = Painters(),
+  pub picture: Picture = Picture(),
+  pub history: History = History(),
+}
 
 pub State is store.Tables
 

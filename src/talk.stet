@@ -6,11 +6,16 @@ import server/auth_throttle
 import server/config
 import server/listener { Connection }
 import server/rules
+import server/store
+import ./drawing { Stroke }
+import ./geometry { Point }
 import ./paint { Ration }
 import ./painters { Badge, Name }
 import ./protocol { Reply, Request }
 import ./refusal { Refusal }
 import ./state { database }
+
+const max_inspected_marks = 100
 
 pub const options: listener.Options = listener.Options {
   idle_timeout: 5m,
@@ -22,7 +27,8 @@ pub const options: listener.Options = listener.Options {
 // What the operator chose at startup.
 pub data Setup { moderators: config.Tokens, ration: Ration }
 
-type Role = visitor | painter(Badge) | moderator(name: Text)
+type Moderator { name: Text }
+type Role = visitor | painter(Badge) | moderator(Moderator)
 type Session { role: Role = :visitor }
 
 pub fn handle_connection(edit connection: Connection, setup: Setup) {
@@ -78,7 +84,9 @@ fn Session.respond(
     :check_paint => {
       :paint(database.state().painters.available_paint(@badge(), setup.ration, Clock.now()))
     }
+    :draw(stroke) => draw(@badge(), stroke, setup.ration)
     :enroll(name) => enroll(@moderator(), name, setup.ration)
+    :inspect(point) => inspect(@moderator(), point)
   }
 }
 
@@ -87,26 +95,42 @@ fn Session.badge(self) -> Badge {
   badge
 }
 
-fn Session.moderator(self) -> Text {
-  :moderator(name) = @role else fail Refusal.forbidden
-  name
+fn Session.moderator(self) -> Moderator {
+  :moderator(moderator) = @role else fail Refusal.forbidden
+  moderator
 }
 
 fn role_of(token: Str, socket: net.Conn, moderators: config.Tokens) -> Role {
   if database.state().painters.sign_in(token) is some(badge) { return :painter(badge) }
   match auth_throttle.verify_token_text(socket, token, moderators) {
-    :valid(name) => :moderator(name)
+    :valid(name) => :moderator(Moderator { name })
     :invalid => fail Refusal.bad_token
     :try_later => fail Refusal.try_later
   }
 }
 
-fn enroll(moderator: Str, name: Name, ration: Ration) -> Reply {
+fn draw(badge: Badge, stroke: Stroke, ration: Ration) -> Reply {
+  receipt = database.change(rules.no_caller(), (state, tx) => {
+    drawing.draw(edit state, badge, stroke, ration, tx.now)
+  })
+
+  :drawn(receipt)
+}
+
+fn enroll(moderator: Moderator, name: Name, ration: Ration) -> Reply {
   token = painters.new_token()
   database.change(rules.no_caller(), (state, tx) => {
     state.painters.enroll(name, token, ration, tx.now)
-    tx.log_after_commit("{moderator} enrolled {name}")
+    tx.log_after_commit("{moderator.name} enrolled {name}")
   })
 
   :enrolled(token)
+}
+
+fn inspect(_moderator: Moderator, point: Point) -> Reply {
+  marks = store.read_state(database.state(), state => {
+    state.history.latest_marks(point, max_inspected_marks)
+  })
+
+  :marks(marks)
 }

@@ -20,19 +20,27 @@ pub fn sign_in(token: Str) -> List<u8> { frame(concat([[0x01], sized(token)])) }
 
 pub fn check_paint() -> List<u8> { frame([0x02]) }
 
+pub fn dot(color: u8, x: Int, y: Int) -> List<u8> { frame(concat([[0x04, color], shorts([x, y])])) }
+
 pub fn enroll(name: Str) -> List<u8> { frame(concat([[0x10], sized(name)])) }
 
+pub fn inspect(x: Int, y: Int) -> List<u8> { frame(concat([[0x11], shorts([x, y])])) }
+
 // ## What the server sends
+
+pub data Mark { time: Int, color: u8, painter: Text }
 
 pub type Message =
   | hello(capacity: Int, refill_ms: Int)
   | ok
   | refused(reason: Text)
   | paint(available: Int)
+  | drawn(cost: Int, paint_left: Int)
   | enrolled(token: Text)
+  | marks(List<Mark>)
 
 const reasons: List<Text> = [
-  "malformed", "bad_token", "forbidden", "out_of_range", "try_later", "unconfirmed",
+  "malformed", "bad_token", "forbidden", "out_of_range", "try_later", "unconfirmed", "no_paint",
 ]
 
 // Removes the whole frames from the front of `input`, and returns their messages.
@@ -55,7 +63,9 @@ fn read_message(edit fields: Cursor) -> Message {
     0x81 => :ok
     0x82 => :refused(reasons[fields.u8() - 1])
     0x83 => :paint(fields.be32())
+    0x84 => :drawn(fields.be32(), fields.be32())
     0x90 => :enrolled(read_text(edit fields))
+    0x91 => :marks(read_marks(edit fields))
     else => panic("a frame is of an unknown kind")
   }
 }
@@ -63,4 +73,17 @@ fn read_message(edit fields: Cursor) -> Message {
 fn read_text(edit fields: Cursor) -> Text {
   size = fields.u8()
   fields.bytes(size).utf8_lossy()
+}
+
+fn read_marks(edit fields: Cursor) -> List<Mark> {
+  var marks = List<Mark>()
+  while not fields.is_at_end() {
+    marks.push(Mark {
+      time: Int(fields.be64()),
+      color: fields.u8(),
+      painter: read_text(edit fields),
+    })
+  }
+
+  marks
 }
