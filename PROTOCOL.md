@@ -4,7 +4,7 @@ A client connects over TCP and sends the four bytes `50 49 58 01` ("PIX", and th
 
 Numbers are unsigned and big-endian. A `text` is a `u8` size and then that many bytes of UTF-8. A `time` is a `u64` of milliseconds since 1970, by the server's clock.
 
-Each request gets one reply, in order, and a client needn't wait for it before sending the next. A connection that's silent for five minutes is closed.
+Each request gets one reply, in order, and a client needn't wait for it before sending the next. A connection that's silent for five minutes is closed, unless it's watching.
 
 ## The canvas
 
@@ -24,12 +24,14 @@ The canvas is 65,536 pixels each way. A `point` is `x: u16, y: u16`, from the to
 |-|-|-|-|-|
 | `01` | SIGN_IN | `token: text` | anyone | OK |
 | `02` | CHECK_PAINT | | a painter | PAINT |
+| `03` | WATCH | `corner: point`, `width: u16`, `height: u16`, and then to the end of the frame: `held: tile` | anyone | OK |
 | `04` | DOT | `color`, `point` | a painter | DRAWN |
 | `10` | ENROLL | `name: text` | a moderator | ENROLLED |
 | `11` | INSPECT | `point` | a moderator | MARKS |
 
 - **SIGN_IN** makes the connection a painter's or a moderator's, in place of what it was.
 - **CHECK_PAINT** asks how much paint the painter has. They start with HELLO's `capacity`, and get a unit back every `refill_ms`, up to that much.
+- **WATCH** subscribes to every tile that a rectangle touches, in place of the last rectangle. It has to be on the canvas, and 1 to 2,048 pixels each way.
 - **DOT** is the smallest *stroke*. A stroke leaves a *mark* on each pixel that it covers, and costs a unit of paint for each, even where the pixel already has that color.
 - **ENROLL** adds a painter, whose name is 1 to 32 of `a-z`, `0-9`, `_` and `-`. If the name is already enrolled, it gets a new token, and the old one stops working, even on open connections. Its paint stays as it was.
 - **INSPECT** lists a pixel's latest 100 marks, with the latest first.
@@ -38,7 +40,7 @@ The canvas is 65,536 pixels each way. A `point` is `x: u16, y: u16`, from the to
 
 | Kind | Name | Fields |
 |-|-|-|
-| `80` | HELLO | `capacity: u32`, `refill_ms: u32` |
+| `80` | HELLO | `capacity: u32`, `refill_ms: u32`, `epoch: u64` |
 | `81` | OK | |
 | `82` | REFUSED | `reason: u8` |
 | `83` | PAINT | `available: u32` |
@@ -57,3 +59,20 @@ The canvas is 65,536 pixels each way. A `point` is `x: u16, y: u16`, from the to
 | 7 | no_paint | The stroke needs more paint than the painter has. |
 
 A refused request changes nothing, unless the reason is `unconfirmed`.
+
+## Updates
+
+The picture is sent in tiles of 32 by 32 pixels. A `tile` is `column: u16, row: u16, version: u64`. A tile that the client doesn't have counts as blank, with version 0.
+
+Updates aren't replies, and may come at any time. The server sends whichever of these is smaller:
+
+| Kind | Name | Fields |
+|-|-|-|
+| `a0` | PIXELS | `tile`, `base: u64`, and then a `u16` for each changed pixel: `(y * 32 + x) * 16 + color`, with x and y inside the tile |
+| `a1` | TILE | `tile`, and then 512 bytes: two colors in each, in reading order, the first in the high four bits |
+
+Apply each update, and keep its version with the tile. Ignore a PIXELS whose `base` is above the version that you have. That only happens if you dropped the tile while the update was on its way.
+
+To pan, send another WATCH, and list the tiles in the new rectangle that you have. You're sent what has changed in those, and everything in the others. You may drop any tile that's out of view. Tiles can be kept for a later connection too, but only if its HELLO has the same `epoch`.
+
+When any reply arrives, the tiles in view include every change that was confirmed before it was requested, and the request's own. Otherwise, updates come at most 20 times a second, and a client that reads slowly skips ahead. A stroke that crosses tiles arrives as an update for each.

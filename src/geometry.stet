@@ -8,6 +8,7 @@ pub const tile_size = 32
 pub const tile_area = tile_size * tile_size
 
 const tiles_across_region = 16
+const max_viewport_size = 2048
 
 pub type Coordinate = Int where 0 <= it < canvas_size
 pub type TileCoordinate = Int where 0 <= it < canvas_size / tile_size
@@ -32,4 +33,34 @@ claim every a: Point {
   every b: Point {
     if a.tile() == b.tile() and a.offset() == b.offset() { a == b }
   }
+}
+
+// ## Viewports
+
+// The tiles that a watched rectangle touches, from its top left to its bottom right.
+pub type Viewport { first: TileKey, last: TileKey }
+
+// Returns none if the rectangle is empty, is too large, or goes past the edge of the canvas.
+pub fn Viewport.of(corner: Point, width: u16, height: u16) -> Viewport? {
+  if not (1 <= width <= max_viewport_size and 1 <= height <= max_viewport_size) { return none }
+  far_corner = Point {
+    x: try Coordinate.of(corner.x + width - 1),
+    y: try Coordinate.of(corner.y + height - 1),
+  }
+
+  Viewport { first: corner.tile(), last: far_corner.tile() }
+}
+
+pub fn Viewport.shows(self, key: TileKey) -> Bool {
+  @first.column <= key.column <= @last.column and @first.row <= key.row <= @last.row
+}
+
+pub fn Viewport.regions(self) -> List<RegionKey> {
+  (first, last) = (@first.region(), @last.region())
+  var regions = List<RegionKey>()
+  for row in first.row..=last.row {
+    for column in first.column..=last.column { regions.push(RegionKey { column, row }) }
+  }
+
+  regions
 }

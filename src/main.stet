@@ -40,6 +40,7 @@ fn main() {
   setup = talk.Setup {
     moderators: config.tokens_from_env("MODERATORS"),
     ration: Ration { capacity: options.paint, refill_interval: options.refill },
+    epoch: u64(Random.below(Int.max_value())),
   }
 
   with saved_state.Store = saved_state_disk.open(database) {

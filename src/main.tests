@@ -1,8 +1,10 @@
 // These tests run the real main on a simulated network, disk and clock.
 import tasks
-import server/scenarios { move_clock, power_loss, start }
-import /test/support/client
-import ./scenes { connect, connect_as, enroll, join, marks_at, moderator_token, send, send_last }
+import server/scenarios { checkpoint, move_clock, power_loss, send_sigterm, start, wait }
+import /test/support/client { Rectangle, Screen, TileVersion }
+import ./scenes {
+  connect, connect_as, enroll, join, marks_at, moderator_token, receive, send, send_last,
+}
 
 with scenarios
 
@@ -90,7 +92,7 @@ test "enrolling a painter again replaces their token, even across a power failur
 
 test "a caller is told the ration, and a new painter has all of it" {
   with_server(() => {
-    expect send("ann", client.greeting) is [:hello(100, 3_600_000)]
+    expect send("ann", client.greeting) is [:hello(100, 3_600_000, _)]
     expect send("ann", client.check_paint()) == [:refused("forbidden")]
     expect send("ann", client.sign_in(enroll("ann")) + client.check_paint()) == [:ok, :paint(100)]
   })
@@ -168,5 +170,76 @@ test "a replaced token can't draw on a connection that was already open" {
     _ = enroll("ann")
     expect send_last("ann", client.dot(1, 0, 0)) == [:refused("bad_token")]
     expect marks_at(0, 0) == []
+  })
+}
+
+// ## Watching
+
+const corner = Rectangle { x: 0, y: 0, width: 64, height: 64 }
+const far_away = Rectangle { x: 65_000, y: 65_000, width: 536, height: 536 }
+
+test "a viewer is sent the changes in the tiles that they watch, however long they wait" {
+  with_server(() => {
+    token = enroll("ann")
+    connect("viewer")
+    expect send("viewer", client.watch(corner)) == [:ok]
+    wait(20m)
+
+    connect_as("ann", token)
+    _ = send("ann", client.dot(5, 64, 0) + client.dot(5, 0, 64) + client.dot(5, 34, 1))
+    expect receive("viewer") is [:pixels(TileVersion { column: 1, row: 0, .. }, 0, [(34, 5)])]
+  })
+}
+
+test "panning back sends just what changed meanwhile" {
+  with_server(() => {
+    join(["ann"])
+    connect("viewer")
+    var screen = Screen()
+    _ = send("ann", client.dot(1, 0, 0) + client.dot(2, 40, 40))
+    expect screen.apply(send("viewer", client.watch(corner))) == [:ok]
+    expect send("viewer", client.watch(far_away, screen.held())) == [:ok]
+
+    _ = send("ann", client.dot(3, 1, 0))
+    expect receive("viewer") == []
+    messages = send("viewer", client.watch(corner, screen.held()))
+    expect messages is [:pixels(_, _, [(1, 3)]), :ok]
+    _ = screen.apply(messages)
+    expect [screen.color_at(0, 0), screen.color_at(40, 40), screen.color_at(1, 0)] == [1, 2, 3]
+  })
+}
+
+test "a held tile that this canvas never had is replaced" {
+  with_server(() => {
+    request = client.watch(corner, [TileVersion { column: 1, row: 1, version: 7 }])
+    expect send("mod", request) is [:tile(TileVersion { version: 0, .. }, colors), :ok]
+      and colors.all(color => color == 0)
+  })
+}
+
+test "a rectangle has to be on the canvas, and not empty or too large" {
+  with_server(() => {
+    for area in [
+      Rectangle { ..corner, width: 0 },
+      Rectangle { ..corner, height: 2049 },
+      Rectangle { ..far_away, width: 537 },
+      Rectangle { ..far_away, height: 537 },
+    ] {
+      expect send("mod", client.watch(area)) == [:refused("out_of_range")]
+    }
+  })
+}
+
+test "a shutdown doesn't wait for a viewer, and the next start has a new epoch" {
+  with_server(() => {
+    [hello, :ok] =
+      send("viewer", concat([client.greeting, client.watch(corner)])) else panic("no view")
+    since = checkpoint()
+    send_sigterm()
+    expect since.exit_codes() == [0]
+    expect checkpoint().at - since.at < 1000
+
+    start([])
+    expect send("viewer again", client.greeting) is [next_hello] and next_hello != hello
   })
 }

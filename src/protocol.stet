@@ -1,20 +1,27 @@
 // Reads requests from bytes, and writes replies as bytes. PROTOCOL.md has the layouts.
 import cursor { Cursor }
 import ./drawing { Receipt, Stroke }
-import ./geometry { Point }
+import ./geometry { Point, TileCoordinate, TileKey, Viewport }
 import ./history { Mark }
 import ./paint { Amount, Ration }
 import ./painters { Name }
 import ./refusal { Refusal }
-import ./tile { Color }
+import ./tile { Color, Revision }
+import ./view { HeldTile, TileUpdate }
 
 // What a client sends first. The last byte is the protocol's version.
 pub const greeting: [u8; 4] = ['P', 'I', 'X', 1]
 
-pub type Request = sign_in(token: Text) | check_paint | draw(Stroke) | enroll(Name) | inspect(Point)
+pub type Request =
+  | sign_in(token: Text)
+  | check_paint
+  | watch(Viewport, List<HeldTile>)
+  | draw(Stroke)
+  | enroll(Name)
+  | inspect(Point)
 
 pub type Reply =
-  | hello(Ration)
+  | hello(ration: Ration, epoch: u64)
   | ok
   | refused(Refusal)
   | paint(available: Amount)
@@ -36,6 +43,7 @@ fn read_request(edit fields: Cursor) -> Request {
   match fields.u8() {
     0x01 => :sign_in(read_text(edit fields))
     0x02 => :check_paint
+    0x03 => :watch(read_viewport(edit fields), read_held_tiles(edit fields))
     0x04 => :draw(Stroke { color: read_color(edit fields), shape: :dot(read_point(edit fields)) })
     0x10 => :enroll(read_name(edit fields))
     0x11 => :inspect(read_point(edit fields))
@@ -44,6 +52,22 @@ fn read_request(edit fields: Cursor) -> Request {
 }
 
 fn read_point(edit fields: Cursor) -> Point { Point { x: fields.be16(), y: fields.be16() } }
+
+fn read_viewport(edit fields: Cursor) -> Viewport {
+  Viewport.of(read_point(edit fields), fields.be16(), fields.be16()) else fail Refusal.out_of_range
+}
+
+fn read_held_tiles(edit fields: Cursor) -> List<HeldTile> {
+  var tiles = List<HeldTile>()
+  while not fields.is_at_end() {
+    column = TileCoordinate.of(fields.be16()) else fail Refusal.out_of_range
+    row = TileCoordinate.of(fields.be16()) else fail Refusal.out_of_range
+    version = Revision.of(fields.be64()) else fail Refusal.out_of_range
+    tiles.push(HeldTile { key: TileKey { column, row }, version })
+  }
+
+  tiles
+}
 
 fn read_color(edit fields: Cursor) -> Color { Color.of(fields.u8()) else fail Refusal.out_of_range }
 
@@ -60,9 +84,10 @@ fn read_name(edit fields: Cursor) -> Name {
 
 pub fn Reply.frame(self) -> List<u8> {
   match self {
-    :hello(ration) => frame(0x80, body => {
+    :hello(ration, epoch) => frame(0x80, body => {
       body.put_be32(u32(ration.capacity))
       body.put_be32(u32(ration.refill_interval.ms()))
+      body.put_be64(epoch)
     })
     :ok => frame(0x81, _ => {})
     :refused(reason) => frame(0x82, body => body.push(reason.code))
@@ -74,6 +99,20 @@ pub fn Reply.frame(self) -> List<u8> {
     :enrolled(token) => frame(0x90, body => put_text(edit body, token))
     :marks(marks) => frame(0x91, body => {
       for mark in marks { put_mark(edit body, mark) }
+    })
+  }
+}
+
+pub fn update_frame(sent: TileUpdate) -> List<u8> {
+  match sent.update {
+    :pixels(base, pixels) => frame(0xa0, body => {
+      put_tile_header(edit body, sent)
+      body.put_be64(u64(base))
+      for pixel in pixels { body.put_be16(u16(pixel.offset * 16 + pixel.color)) }
+    })
+    :whole(colors) => frame(0xa1, body => {
+      put_tile_header(edit body, sent)
+      for pair in colors.chunks(2) { body.push(pair[0] * 16 + pair[1]) }
     })
   }
 }
@@ -93,4 +132,10 @@ fn put_mark(edit body: List<u8>, mark: Mark) {
   body.put_be64(u64(mark.time.ms()))
   body.push(mark.color)
   put_text(edit body, mark.painter)
+}
+
+fn put_tile_header(edit body: List<u8>, sent: TileUpdate) {
+  body.put_be16(u16(sent.key.column))
+  body.put_be16(u16(sent.key.row))
+  body.put_be64(u64(sent.version))
 }

@@ -10,6 +10,8 @@ pub fn send(connection: Str, bytes: [u8]) -> List<Message> {
   client.take_messages(edit input)
 }
 
+pub fn receive(connection: Str) -> List<Message> { send(connection, []) }
+
 // Like `send`, but the server has to close the connection afterward.
 pub fn send_last(connection: Str, bytes: [u8]) -> List<Message> {
   reply = write_bytes(connection, bytes, 2s)

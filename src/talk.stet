@@ -2,6 +2,7 @@
 // what's on disk.
 import error
 import net
+import tasks
 import server/auth_throttle
 import server/config
 import server/listener { Connection }
@@ -14,22 +15,29 @@ import ./painters { Badge, Name }
 import ./protocol { Reply, Request }
 import ./refusal { Refusal }
 import ./state { database }
+import ./view { View }
 
 const max_inspected_marks = 100
+
+// The least time between a viewer's updates, so that a busy area's changes are sent together.
+const update_interval = 50ms
+const never_woken = tasks.Notify.new()
 
 pub const options: listener.Options = listener.Options {
   idle_timeout: 5m,
   request_read_timeout: 30s,
   shutdown_timeout: 4s,
   files_per_connection: 0,
+  memory_per_connection: 512 << 10,  // The most is while a whole region's tiles are being sent.
 }
 
-// What the operator chose at startup.
-pub data Setup { moderators: config.Tokens, ration: Ration }
+// `epoch` is new at each start. The data may have been restored from a backup in between, and then
+// the version of a tile that a client has kept would stand for a different picture.
+pub data Setup { moderators: config.Tokens, ration: Ration, epoch: u64 }
 
 type Moderator { name: Text }
 type Role = visitor | painter(Badge) | moderator(Moderator)
-type Session { role: Role = :visitor }
+type Session { role: Role = :visitor, view: View? = none }
 
 pub fn handle_connection(edit connection: Connection, setup: Setup) {
   connection.mark_idle()
@@ -37,10 +45,11 @@ pub fn handle_connection(edit connection: Connection, setup: Setup) {
     return connection.send(Reply.refused(:malformed).frame())
   }
 
-  connection.send(Reply.hello(setup.ration).frame())
+  connection.send(Reply.hello(setup.ration, setup.epoch).frame())
   var session = Session {}
   loop {
     connection.mark_idle()  // A shutdown doesn't wait for a connection that is between requests.
+    if edit session.view is some(view) { follow_until_request(edit connection, edit view) }
     body = read_frame(edit connection)
     reply = session.respond(edit connection, setup, protocol.parse(body)) catch e {
       match e {
@@ -52,6 +61,8 @@ pub fn handle_connection(edit connection: Connection, setup: Setup) {
       }
     }
 
+    // Updates go first, so that a reply tells the caller that their view is up to date.
+    if edit session.view is some(view) { send_updates(edit connection, edit view) }
     connection.send(reply.frame())
 
     // The caller may be speaking another protocol, or guessing tokens.
@@ -66,6 +77,42 @@ pub fn send_goodbye(socket: net.Conn, reason: listener.EndReason) {
 fn read_frame(edit connection: Connection) -> List<u8> {
   size = connection.read_exact(2).be16(0) else panic("two bytes were read")
   connection.read_exact(size)
+}
+
+// ## Updates
+
+fn follow_until_request(edit connection: Connection, edit view: View) {
+  loop {
+    if connection.wait_for_input_or(never_woken, update_interval, () => false) is :input { return }
+    news = database.watch(state => not view.stale_regions(state.picture).is_empty()) catch e {
+      drop_viewer(e)
+    }
+
+    if connection.wait_for_input_or(news.key, forever, () => news.is_due()) is :input { return }
+    send_updates(edit connection, edit view)
+    connection.mark_idle()
+  }
+}
+
+// Each region is read afresh, so that a slow viewer doesn't keep an old state in memory.
+fn send_updates(edit connection: Connection, edit view: View) {
+  for region in view.stale_regions(database.state().picture) {
+    catch_up = store.read_state(
+      database.state(),
+      state => view.catch_up(state.picture, region),
+    ) catch e {
+      drop_viewer(e)
+    }
+
+    connection.send(catch_up.updates.flat_map(protocol.update_frame))
+    view.record_sent(catch_up)
+  }
+}
+
+// Ends the connection, since a viewer who stayed would take a stale picture for the current one.
+fn drop_viewer(failure: error.Error) -> never {
+  Log.line("can't read the picture for a viewer: {failure}")
+  fail listener.EndReason.aborted
 }
 
 // ## Requests
@@ -83,6 +130,10 @@ fn Session.respond(
     }
     :check_paint => {
       :paint(database.state().painters.available_paint(@badge(), setup.ration, Clock.now()))
+    }
+    :watch(viewport, held_tiles) => {
+      @view = View(viewport, held_tiles)
+      :ok
     }
     :draw(stroke) => draw(@badge(), stroke, setup.ration)
     :enroll(name) => enroll(@moderator(), name, setup.ration)

@@ -20,6 +20,19 @@ pub fn sign_in(token: Str) -> List<u8> { frame(concat([[0x01], sized(token)])) }
 
 pub fn check_paint() -> List<u8> { frame([0x02]) }
 
+pub data Rectangle { x: Int, y: Int, width: Int, height: Int }
+pub data TileVersion { column: Int, row: Int, version: u64 }
+
+pub fn watch(area: Rectangle, held: [TileVersion] = []) -> List<u8> {
+  var body = concat([[0x03], shorts([area.x, area.y, area.width, area.height])])
+  for tile in held {
+    body.extend(shorts([tile.column, tile.row]))
+    body.put_be64(tile.version)
+  }
+
+  frame(body)
+}
+
 pub fn dot(color: u8, x: Int, y: Int) -> List<u8> { frame(concat([[0x04, color], shorts([x, y])])) }
 
 pub fn enroll(name: Str) -> List<u8> { frame(concat([[0x10], sized(name)])) }
@@ -31,13 +44,15 @@ pub fn inspect(x: Int, y: Int) -> List<u8> { frame(concat([[0x11], shorts([x, y]
 pub data Mark { time: Int, color: u8, painter: Text }
 
 pub type Message =
-  | hello(capacity: Int, refill_ms: Int)
+  | hello(capacity: Int, refill_ms: Int, epoch: u64)
   | ok
   | refused(reason: Text)
   | paint(available: Int)
   | drawn(cost: Int, paint_left: Int)
   | enrolled(token: Text)
   | marks(List<Mark>)
+  | pixels(tile: TileVersion, base: u64, pixels: List<(Int, u8)>)
+  | tile(tile: TileVersion, colors: List<u8>)
 
 const reasons: List<Text> = [
   "malformed", "bad_token", "forbidden", "out_of_range", "try_later", "unconfirmed", "no_paint",
@@ -59,13 +74,15 @@ pub fn take_messages(edit input: List<u8>) -> List<Message> {
 
 fn read_message(edit fields: Cursor) -> Message {
   match fields.u8() {
-    0x80 => :hello(fields.be32(), fields.be32())
+    0x80 => :hello(fields.be32(), fields.be32(), fields.be64())
     0x81 => :ok
     0x82 => :refused(reasons[fields.u8() - 1])
     0x83 => :paint(fields.be32())
     0x84 => :drawn(fields.be32(), fields.be32())
     0x90 => :enrolled(read_text(edit fields))
     0x91 => :marks(read_marks(edit fields))
+    0xa0 => :pixels(read_tile_version(edit fields), fields.be64(), read_pixels(edit fields))
+    0xa1 => :tile(read_tile_version(edit fields), read_colors(edit fields))
     else => panic("a frame is of an unknown kind")
   }
 }
@@ -86,4 +103,61 @@ fn read_marks(edit fields: Cursor) -> List<Mark> {
   }
 
   marks
+}
+
+fn read_tile_version(edit fields: Cursor) -> TileVersion {
+  TileVersion { column: fields.be16(), row: fields.be16(), version: fields.be64() }
+}
+
+fn read_pixels(edit fields: Cursor) -> List<(Int, u8)> {
+  var pixels = List<(Int, u8)>()
+  while not fields.is_at_end() {
+    packed = fields.be16()
+    pixels.push((Int(packed >> 4), u8(packed & 15)))
+  }
+
+  pixels
+}
+
+fn read_colors(edit fields: Cursor) -> List<u8> {
+  fields.bytes(512).flat_map(byte => [byte >> 4, byte & 15])
+}
+
+// ## The client's copy of the picture
+
+data KeptTile { version: u64 = 0, colors: List<u8> = List.filled(1024, u8(0)) }
+
+pub type Screen { tiles: Map<(Int, Int), KeptTile> = Map() }
+
+pub fn Screen.new() -> Screen { Screen {} }
+
+// Applies the updates among `messages`, and returns the rest.
+pub fn Screen.apply(edit self, messages: [Message]) -> List<Message> {
+  var replies = List<Message>()
+  for message in messages {
+    match message {
+      :tile(tile, colors) => @tiles[(tile.column, tile.row)] = KeptTile {
+        version: tile.version,
+        colors,
+      }
+      :pixels(tile, base, pixels) => {
+        edit kept = @tiles.get_or_insert((tile.column, tile.row), KeptTile {})
+        if kept.version < base { continue }
+        kept.version = tile.version
+        for (offset, color) in pixels { kept.colors[offset] = color }
+      }
+      else => replies.push(message)
+    }
+  }
+
+  replies
+}
+
+pub fn Screen.held(self) -> List<TileVersion> {
+  @tiles.map((key, kept) => TileVersion { column: key.0, row: key.1, version: kept.version })
+}
+
+pub fn Screen.color_at(self, x: Int, y: Int) -> u8 {
+  kept = @tiles.get((x / 32, y / 32)) else return 0
+  kept.colors[y % 32 * 32 + x % 32]
 }
