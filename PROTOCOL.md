@@ -26,6 +26,8 @@ The canvas is 65,536 pixels each way. A `point` is `x: u16, y: u16`, from the to
 | `02` | CHECK_PAINT | | a painter | PAINT |
 | `03` | WATCH | `corner: point`, `width: u16`, `height: u16`, and then to the end of the frame: `held: tile` | anyone | OK |
 | `04` | DOT | `color`, `point` | a painter | DRAWN |
+| `05` | LINE | `color`, `from: point`, `to: point` | a painter | DRAWN |
+| `06` | FILL | `color`, `start: point`, `limit: u16` | a painter | DRAWN |
 | `10` | ENROLL | `name: text` | a moderator | ENROLLED |
 | `11` | INSPECT | `point` | a moderator | MARKS |
 
@@ -33,6 +35,8 @@ The canvas is 65,536 pixels each way. A `point` is `x: u16, y: u16`, from the to
 - **CHECK_PAINT** asks how much paint the painter has. They start with HELLO's `capacity`, and get a unit back every `refill_ms`, up to that much.
 - **WATCH** subscribes to every tile that a rectangle touches, in place of the last rectangle. It has to be on the canvas, and 1 to 2,048 pixels each way.
 - **DOT** is the smallest *stroke*. A stroke leaves a *mark* on each pixel that it covers, and costs a unit of paint for each, even where the pixel already has that color.
+- **LINE** is a stroke of up to 4,096 pixels. It has the nearest pixel at each step along its longer side, including both ends, and a tie goes to the higher coordinate.
+- **FILL** is a stroke over the pixels of `start`'s color that are joined to it by their sides. It's refused if there are more of them than `limit`, which is from 1 to 4,096.
 - **ENROLL** adds a painter, whose name is 1 to 32 of `a-z`, `0-9`, `_` and `-`. If the name is already enrolled, it gets a new token, and the old one stops working, even on open connections. Its paint stays as it was.
 - **INSPECT** lists a pixel's latest 100 marks, with the latest first.
 
@@ -57,6 +61,7 @@ The canvas is 65,536 pixels each way. A `point` is `x: u16, y: u16`, from the to
 | 5 | try_later | The server is full, or its disk is failing. |
 | 6 | unconfirmed | Saving failed, and the request was either done whole or not at all. |
 | 7 | no_paint | The stroke needs more paint than the painter has. |
+| 8 | too_large | The line or the fill has more pixels than its limit. |
 
 A refused request changes nothing, unless the reason is `unconfirmed`.
 

@@ -20,7 +20,7 @@ pub fn draw(
   now: Moment,
 ) -> Receipt {
   Stroke { shape, color } = stroke
-  points = shape.points()
+  points = shape.points(state.picture)
   paint_left = state.painters.charge(badge, points.size, ration, now)
   revision = state.picture.show(points.map(point => Dot { point, color }))
   state.history.add_stroke(revision, Mark { painter: badge.name, time: now, color }, points)

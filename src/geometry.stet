@@ -20,9 +20,17 @@ pub data Point is Ordered { x: Coordinate, y: Coordinate }
 pub data TileKey is Ordered { column: TileCoordinate, row: TileCoordinate }
 pub data RegionKey is Ordered { column: Int, row: Int }
 
+// Returns none for a place that's off the canvas.
+fn Point.of(x: Int, y: Int) -> Point? { Point { x: try Coordinate.of(x), y: try Coordinate.of(y) } }
+
 pub fn Point.tile(self) -> TileKey { TileKey { column: @x / tile_size, row: @y / tile_size } }
 
 pub fn Point.offset(self) -> Offset { @y % tile_size * tile_size + @x % tile_size }
+
+// Returns the points that share a side with this one.
+pub fn Point.neighbors(self) -> List<Point> {
+  [(@x - 1, @y), (@x + 1, @y), (@x, @y - 1), (@x, @y + 1)].filter_map(((x, y)) => Point.of(x, y))
+}
 
 pub fn TileKey.region(self) -> RegionKey {
   RegionKey { column: @column / tiles_across_region, row: @row / tiles_across_region }
@@ -43,11 +51,7 @@ pub type Viewport { first: TileKey, last: TileKey }
 // Returns none if the rectangle is empty, is too large, or goes past the edge of the canvas.
 pub fn Viewport.of(corner: Point, width: u16, height: u16) -> Viewport? {
   if not (1 <= width <= max_viewport_size and 1 <= height <= max_viewport_size) { return none }
-  far_corner = Point {
-    x: try Coordinate.of(corner.x + width - 1),
-    y: try Coordinate.of(corner.y + height - 1),
-  }
-
+  far_corner = try Point.of(corner.x + width - 1, corner.y + height - 1)
   Viewport { first: corner.tile(), last: far_corner.tile() }
 }
 

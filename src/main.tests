@@ -3,7 +3,7 @@ import tasks
 import server/scenarios { checkpoint, move_clock, power_loss, send_sigterm, start, wait }
 import /test/support/client { Rectangle, Screen, TileVersion }
 import ./scenes {
-  connect, connect_as, enroll, join, marks_at, moderator_token, receive, send, send_last,
+  connect, connect_as, enroll, join, look, marks_at, moderator_token, receive, send, send_last,
 }
 
 with scenarios
@@ -241,5 +241,56 @@ test "a shutdown doesn't wait for a viewer, and the next start has a new epoch" 
 
     start([])
     expect send("viewer again", client.greeting) is [next_hello] and next_hello != hello
+  })
+}
+
+// ## Lines and fills
+
+// Returns a line that cuts off the canvas's top left corner, leaving `size` pixels on each edge.
+fn fence(size: Int) -> List<u8> { client.line(3, 0, size, size, 0) }
+
+test "a fill is applied whole, and costs a unit for each pixel" {
+  with_server(() => {
+    join(["ann"])
+    expect send("ann", fence(3) + client.fill(5, 0, 0, 6)) is [:drawn(4, 96), :drawn(6, 90)]
+    screen = look("mod", corner)
+    rows = List.filled_by(4, y => List.filled_by(4, x => "{screen.color_at(x, y)}").join(""))
+    expect rows == ["5553", "5530", "5300", "3000"]
+  })
+}
+
+test "a line or a fill that's refused paints nothing and costs nothing" {
+  with_server(() => {
+    join(["ann"])
+    expect send("ann", fence(13)) is [:drawn(14, 86)]  // It encloses 91 pixels.
+    _ = look("mod", corner)
+    for (request, reason) in [
+      (client.fill(5, 0, 0, 91), "no_paint"),
+      (client.fill(5, 0, 0, 90), "too_large"),
+      (client.fill(5, 0, 0, 0), "out_of_range"),
+      (client.fill(5, 0, 0, 4097), "out_of_range"),
+      (client.line(5, 0, 0, 86, 0), "no_paint"),
+      (client.line(5, 0, 0, 65_535, 65_535), "too_large"),
+    ] {
+      expect send("ann", request + client.check_paint()) == [:refused(reason), :paint(86)]
+    }
+
+    expect receive("mod") == []
+    expect marks_at(0, 0) == []
+  })
+}
+
+// This runs many times, with a crash, a power loss or a bad disk at each write and sync in turn.
+test "whatever fails, a fill is painted and paid for whole or not at all, and a confirmed one is kept" {
+  with_server(() => {
+    token = enroll("ann")
+    connect_as("ann", token)
+    expect send("ann", fence(3)) is [:drawn(4, 96)]
+    replies = simulate(() => send("ann", client.fill(5, 0, 0, 6)))
+
+    connect_as("ann again", token)
+    outcome = (look("ann again", corner).count(5), send("ann again", client.check_paint()))
+    expect outcome is (6, [:paint(90)])
+      or (outcome is (0, [:paint(96)]) and replies is not [:drawn(..)])
   })
 }

@@ -6,6 +6,7 @@ import ./history { Mark }
 import ./paint { Amount, Ration }
 import ./painters { Name }
 import ./refusal { Refusal }
+import ./shapes { FillLimit, Shape }
 import ./tile { Color, Revision }
 import ./view { HeldTile, TileUpdate }
 
@@ -45,6 +46,8 @@ fn read_request(edit fields: Cursor) -> Request {
     0x02 => :check_paint
     0x03 => :watch(read_viewport(edit fields), read_held_tiles(edit fields))
     0x04 => :draw(Stroke { color: read_color(edit fields), shape: :dot(read_point(edit fields)) })
+    0x05 => :draw(Stroke { color: read_color(edit fields), shape: read_line(edit fields) })
+    0x06 => :draw(Stroke { color: read_color(edit fields), shape: read_fill(edit fields) })
     0x10 => :enroll(read_name(edit fields))
     0x11 => :inspect(read_point(edit fields))
     else => fail Refusal.malformed
@@ -52,6 +55,16 @@ fn read_request(edit fields: Cursor) -> Request {
 }
 
 fn read_point(edit fields: Cursor) -> Point { Point { x: fields.be16(), y: fields.be16() } }
+
+fn read_line(edit fields: Cursor) -> Shape {
+  :line(read_point(edit fields), read_point(edit fields))
+}
+
+fn read_fill(edit fields: Cursor) -> Shape {
+  start = read_point(edit fields)
+  limit = FillLimit.of(fields.be16()) else fail Refusal.out_of_range
+  :fill(start, limit)
+}
 
 fn read_viewport(edit fields: Cursor) -> Viewport {
   Viewport.of(read_point(edit fields), fields.be16(), fields.be16()) else fail Refusal.out_of_range

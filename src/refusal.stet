@@ -8,4 +8,5 @@ pub table Refusal | code: u8 {
   try_later       | 5  // The server is full or its disk is failing, and nothing was done.
   unconfirmed     | 6  // Saving failed in a way that may have kept the whole change.
   no_paint        | 7  // The stroke needs more paint than the painter has.
+  too_large       | 8  // The line or the fill has more pixels than its limit.
 }

@@ -43,3 +43,10 @@ pub fn marks_at(x: Int, y: Int) -> List<(Text, u8)> {
   [:marks(marks)] = send("mod", client.inspect(x, y)) else panic("the pixel wasn't inspected")
   marks.map(mark => (mark.painter, mark.color))
 }
+
+// Has the named connection watch a rectangle with no tiles held, and returns what it's sent.
+pub fn look(connection: Str, area: client.Rectangle) -> client.Screen {
+  var screen = client.Screen()
+  expect screen.apply(send(connection, client.watch(area))) == [:ok]
+  screen
+}

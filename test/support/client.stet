@@ -35,6 +35,14 @@ pub fn watch(area: Rectangle, held: [TileVersion] = []) -> List<u8> {
 
 pub fn dot(color: u8, x: Int, y: Int) -> List<u8> { frame(concat([[0x04, color], shorts([x, y])])) }
 
+pub fn line(color: u8, from_x: Int, from_y: Int, to_x: Int, to_y: Int) -> List<u8> {
+  frame(concat([[0x05, color], shorts([from_x, from_y, to_x, to_y])]))
+}
+
+pub fn fill(color: u8, x: Int, y: Int, limit: Int) -> List<u8> {
+  frame(concat([[0x06, color], shorts([x, y, limit])]))
+}
+
 pub fn enroll(name: Str) -> List<u8> { frame(concat([[0x10], sized(name)])) }
 
 pub fn inspect(x: Int, y: Int) -> List<u8> { frame(concat([[0x11], shorts([x, y])])) }
@@ -56,6 +64,7 @@ pub type Message =
 
 const reasons: List<Text> = [
   "malformed", "bad_token", "forbidden", "out_of_range", "try_later", "unconfirmed", "no_paint",
+  "too_large",
 ]
 
 // Removes the whole frames from the front of `input`, and returns their messages.
@@ -160,4 +169,9 @@ pub fn Screen.held(self) -> List<TileVersion> {
 pub fn Screen.color_at(self, x: Int, y: Int) -> u8 {
   kept = @tiles.get((x / 32, y / 32)) else return 0
   kept.colors[y % 32 * 32 + x % 32]
+}
+
+// Returns how many pixels of the kept tiles have a color.
+pub fn Screen.count(self, color: u8) -> Int {
+  @tiles.map((_, kept) => kept.colors.count(each => each == color)).sum()
 }
