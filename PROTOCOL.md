@@ -30,6 +30,7 @@ The canvas is 65,536 pixels each way. A `point` is `x: u16, y: u16`, from the to
 | `06` | FILL | `color`, `start: point`, `limit: u16` | a painter | DRAWN |
 | `10` | ENROLL | `name: text` | a moderator | ENROLLED |
 | `11` | INSPECT | `point` | a moderator | MARKS |
+| `12` | STRIKE | `from: time`, `until: time`, `painter: text` | a moderator | STRUCK |
 
 - **SIGN_IN** makes the connection a painter's or a moderator's, in place of what it was.
 - **CHECK_PAINT** asks how much paint the painter has. They start with HELLO's `capacity`, and get a unit back every `refill_ms`, up to that much.
@@ -39,6 +40,7 @@ The canvas is 65,536 pixels each way. A `point` is `x: u16, y: u16`, from the to
 - **FILL** is a stroke over the pixels of `start`'s color that are joined to it by their sides. It's refused if there are more of them than `limit`, which is from 1 to 4,096.
 - **ENROLL** adds a painter, whose name is 1 to 32 of `a-z`, `0-9`, `_` and `-`. If the name is already enrolled, it gets a new token, and the old one stops working, even on open connections. Its paint stays as it was.
 - **INSPECT** lists a pixel's latest 100 marks, with the latest first.
+- **STRIKE** removes the marks that a painter has made so far in a span, which includes both of its ends. For all time, use 0 to 2^48. Each pixel then shows its latest surviving mark. The reply comes when the strike is finished. A large one goes a few strokes at a time, and carries on after a disconnection or a restart.
 
 ## Replies
 
@@ -51,6 +53,7 @@ The canvas is 65,536 pixels each way. A `point` is `x: u16, y: u16`, from the to
 | `84` | DRAWN | `cost: u32`, `paint_left: u32` |
 | `90` | ENROLLED | `token: text` |
 | `91` | MARKS | to the end of the frame: `time`, `color`, `painter: text` |
+| `92` | STRUCK | `marks_removed: u64` |
 
 | Reason | Name | Meaning |
 |-|-|-|
@@ -62,6 +65,7 @@ The canvas is 65,536 pixels each way. A `point` is `x: u16, y: u16`, from the to
 | 6 | unconfirmed | Saving failed, and the request was either done whole or not at all. |
 | 7 | no_paint | The stroke needs more paint than the painter has. |
 | 8 | too_large | The line or the fill has more pixels than its limit. |
+| 9 | no_such_painter | Nobody is enrolled with that name. |
 
 A refused request changes nothing, unless the reason is `unconfirmed`.
 

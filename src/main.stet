@@ -7,17 +7,27 @@ import net
 import system
 import tasks
 import server/config
+import server/jobs
 import server/listener
 import server/saved_state
 import server/saved_state_disk
 import ./paint { Amount, Interval, Ration }
 import ./state { database }
+import ./strikes
 import ./talk
 
 data Options is cli.Cli {
   listen: net.Address,    // where clients connect
   paint: Amount = 4096,   // the most paint that a painter can hold, in pixels
   refill: Interval = 1s,  // how long one pixel's paint takes to come back
+}
+
+fn carry_out_strikes() {
+  jobs.when_due(
+    database,
+    state => state.strikes.times(it => it.next_batch),
+    (state, _, id) => strikes.run_batch(edit state, id),
+  )
 }
 
 fn serve(address: net.Address, setup: talk.Setup) {
@@ -28,6 +38,7 @@ fn serve(address: net.Address, setup: talk.Setup) {
     port => Console.line("listening on {address.line_with_port(port)}"),
     connection => talk.handle_connection(edit connection, setup),
     talk.send_goodbye,
+    background: carry_out_strikes,
   )
   if not has_listened { tasks.quit(1) }
 }

@@ -294,3 +294,84 @@ test "whatever fails, a fill is painted and paid for whole or not at all, and a 
       or (outcome is (0, [:paint(96)]) and replies is not [:drawn(..)])
   })
 }
+
+// ## Strikes
+
+test "a moderator finds a vandal, and viewers see what was beneath" {
+  with_server(() => {
+    join(["ann", "vandal"])
+    _ = send("vandal", client.dot(7, 0, 0))
+    _ = send("ann", client.dot(1, 1, 0))
+    _ = send("vandal", client.line(9, 0, 0, 3, 0))
+    _ = send("ann", client.dot(2, 2, 0))
+    var screen = look("ann", corner)
+
+    [:marks([mark])] = send("mod", client.inspect(3, 0)) else panic("there's one mark")
+    expect send("mod", client.strike(mark.painter, mark.time, mark.time)) == [:struck(4)]
+    expect screen.apply(receive("ann")) == []
+    expect List.filled_by(4, x => screen.color_at(x, 0)) == [7, 1, 2, 0]
+    expect marks_at(2, 0) == [("ann", 2)]
+    expect send("vandal", client.check_paint()) == [:paint(95)]
+  })
+}
+
+test "a strike needs a moderator, a painter who exists and a real span" {
+  with_server(() => {
+    connect("visitor")
+    join(["ann"])
+    _ = send("ann", client.dot(1, 0, 0))
+    for (connection, request, reason) in [
+      ("visitor", client.strike_everything("ann"), "forbidden"),
+      ("ann", client.strike_everything("ann"), "forbidden"),
+      ("mod", client.strike_everything("anne"), "no_such_painter"),
+      ("mod", client.strike("ann", 2, 1), "out_of_range"),
+      ("mod", client.strike("ann", 0, u64.max_value()), "out_of_range"),
+    ] {
+      expect send(connection, request) == [:refused(reason)]
+    }
+
+    expect marks_at(0, 0) == [("ann", 1)]
+  })
+}
+
+test "two strikes and a painter at once remove each mark once, and keep the painter's" {
+  with_server(() => {
+    connect_as("other mod", moderator_token)
+    join(["ann", "vandal"])
+    _ = send("vandal", client.line(9, 0, 0, 39, 0))
+    var screen = look("vandal", corner)
+
+    (first, second, _) = simulate(
+      only: [],
+      () => tasks.all(
+        () => send("mod", client.strike_everything("vandal")),
+        () => send("other mod", client.strike_everything("vandal")),
+        () => send("ann", client.line(1, 30, 0, 34, 0)),
+      ),
+    )
+    expect (first, second) is ([:struck(some_marks)], [:struck(the_rest)])
+      and some_marks + the_rest == 40
+    _ = screen.apply(receive("vandal"))
+    expect (screen.count(9), screen.count(1)) == (0, 5)
+  })
+}
+
+test "whatever fails, a strike that has begun is finished" {
+  scenarios.run(
+    main,
+    settings: ["--listen", "127.0.0.1:8090", "MODERATORS=mod:{moderator_token}"],
+    () => {
+      connect_as("mod", moderator_token)
+      join(["vandal"])
+
+      // The line fills a batch, so the dot is left for a second one.
+      _ = send("vandal", client.line(9, 0, 0, 1023, 0) + client.dot(9, 0, 1))
+      replies = simulate(() => send("mod", client.strike_everything("vandal")))
+      wait(2m)
+
+      connect("viewer")
+      left = look("viewer", corner).count(9)
+      expect left == 0 or (left == 65 and replies is not [:struck(_)])
+    },
+  )
+}

@@ -47,6 +47,8 @@ pub fn Painters.enroll(edit self, name: Name, token: Str, ration: Ration, now: M
   @by_name.put(name, Painter { token_hash: sha256.sha256(token), allowance })
 }
 
+pub fn Painters.has(self, name: Name) -> Bool { @by_name.has(name) }
+
 pub fn Painters.sign_in(self, token: Str) -> Badge? {
   token_hash = sha256.sha256(token)
   (name, _) = try @by_name.find(it => it.token_hash, token_hash)

@@ -7,6 +7,7 @@ import ./paint { Amount, Ration }
 import ./painters { Name }
 import ./refusal { Refusal }
 import ./shapes { FillLimit, Shape }
+import ./strikes { Target }
 import ./tile { Color, Revision }
 import ./view { HeldTile, TileUpdate }
 
@@ -20,6 +21,7 @@ pub type Request =
   | draw(Stroke)
   | enroll(Name)
   | inspect(Point)
+  | strike(Target)
 
 pub type Reply =
   | hello(ration: Ration, epoch: u64)
@@ -29,6 +31,7 @@ pub type Reply =
   | drawn(Receipt)
   | enrolled(token: Text)
   | marks(List<Mark>)
+  | struck(marks_removed: Int)
 
 // ## Requests
 
@@ -50,6 +53,7 @@ fn read_request(edit fields: Cursor) -> Request {
     0x06 => :draw(Stroke { color: read_color(edit fields), shape: read_fill(edit fields) })
     0x10 => :enroll(read_name(edit fields))
     0x11 => :inspect(read_point(edit fields))
+    0x12 => :strike(read_target(edit fields))
     else => fail Refusal.malformed
   }
 }
@@ -80,6 +84,17 @@ fn read_held_tiles(edit fields: Cursor) -> List<HeldTile> {
   }
 
   tiles
+}
+
+fn read_target(edit fields: Cursor) -> Target {
+  (from, until) = (read_time(edit fields), read_time(edit fields))
+  if from > until { fail Refusal.out_of_range }
+  Target { painter: read_name(edit fields), from, until }
+}
+
+fn read_time(edit fields: Cursor) -> Moment {
+  ms = Int.of(fields.be64()) else fail Refusal.out_of_range
+  Moment.checked_from_ms(ms) else fail Refusal.out_of_range
 }
 
 fn read_color(edit fields: Cursor) -> Color { Color.of(fields.u8()) else fail Refusal.out_of_range }
@@ -113,6 +128,7 @@ pub fn Reply.frame(self) -> List<u8> {
     :marks(marks) => frame(0x91, body => {
       for mark in marks { put_mark(edit body, mark) }
     })
+    :struck(marks_removed) => frame(0x92, body => body.put_be64(u64(marks_removed)))
   }
 }
 

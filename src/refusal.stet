@@ -9,4 +9,5 @@ pub table Refusal | code: u8 {
   unconfirmed     | 6  // Saving failed in a way that may have kept the whole change.
   no_paint        | 7  // The stroke needs more paint than the painter has.
   too_large       | 8  // The line or the fill has more pixels than its limit.
+  no_such_painter | 9  // Nobody is enrolled with that name.
 }

@@ -4,11 +4,13 @@ import server/store
 import ./history { History }
 import ./painters { Painters }
 import ./picture { Picture }
+import ./strikes { Strike, StrikeIndexes }
 
 pub type State {
   pub painters: Painters = Painters(),
   pub picture: Picture = Picture(),
   pub history: History = History(),
+  pub strikes: store.Table<Text, Strike, store.InMemory, StrikeIndexes> = store.Table(),
 }
 
 pub State is store.Tables

@@ -15,6 +15,7 @@ import ./painters { Badge, Name }
 import ./protocol { Reply, Request }
 import ./refusal { Refusal }
 import ./state { database }
+import ./strikes { Target }
 import ./view { View }
 
 const max_inspected_marks = 100
@@ -54,6 +55,7 @@ pub fn handle_connection(edit connection: Connection, setup: Setup) {
     reply = session.respond(edit connection, setup, protocol.parse(body)) catch e {
       match e {
         Refusal(reason) => Reply.refused(reason)
+        listener.EndReason(reason) => fail reason
         error.Error(failure) => {
           Log.line("can't carry out a request: {failure}")
           Reply.refused(if failure.had_no_effect() { :try_later } else { :unconfirmed })
@@ -138,6 +140,10 @@ fn Session.respond(
     :draw(stroke) => draw(@badge(), stroke, setup.ration)
     :enroll(name) => enroll(@moderator(), name, setup.ration)
     :inspect(point) => inspect(@moderator(), point)
+    :strike(target) => {
+      id = begin_strike(@moderator(), target)
+      :struck(@wait_for_strike(edit connection, id))
+    }
   }
 }
 
@@ -184,4 +190,28 @@ fn inspect(_moderator: Moderator, point: Point) -> Reply {
   })
 
   :marks(marks)
+}
+
+// Returns the strike's id. Once it's saved, it's carried out whether or not anyone waits for it.
+fn begin_strike(moderator: Moderator, target: Target) -> Text {
+  database.change(rules.no_caller(), (state, tx) => {
+    if not state.painters.has(target.painter) { fail Refusal.no_such_painter }
+    id = tx.new_id()
+    strikes.begin(edit state, id, moderator.name, target, tx.now)
+    tx.allow_when_full()
+    tx.log_after_commit(
+      "{moderator.name} struck {target.painter} from {target.from} until {target.until}"
+    )
+    id
+  })
+}
+
+// Returns how many marks the strike removed. The moderator's own view is kept current meanwhile.
+fn Session.wait_for_strike(edit self, edit connection: Connection, id: Str) -> Int {
+  loop {
+    if strikes.outcome(database.state(), id) is some(marks_removed) { return marks_removed }
+    if edit @view is some(view) { send_updates(edit connection, edit view) }
+    if listener.is_draining() { fail listener.EndReason.draining }
+    _ = connection.wait_for(never_woken, update_interval, () => false)
+  }
 }

@@ -47,9 +47,15 @@ pub fn enroll(name: Str) -> List<u8> { frame(concat([[0x10], sized(name)])) }
 
 pub fn inspect(x: Int, y: Int) -> List<u8> { frame(concat([[0x11], shorts([x, y])])) }
 
+pub fn strike(painter: Str, from: u64, until: u64) -> List<u8> {
+  frame(concat([[0x12], from.be_bytes(), until.be_bytes(), sized(painter)]))
+}
+
+pub fn strike_everything(painter: Str) -> List<u8> { strike(painter, 0, 1 << 48) }
+
 // ## What the server sends
 
-pub data Mark { time: Int, color: u8, painter: Text }
+pub data Mark { time: u64, color: u8, painter: Text }
 
 pub type Message =
   | hello(capacity: Int, refill_ms: Int, epoch: u64)
@@ -59,12 +65,13 @@ pub type Message =
   | drawn(cost: Int, paint_left: Int)
   | enrolled(token: Text)
   | marks(List<Mark>)
+  | struck(marks_removed: u64)
   | pixels(tile: TileVersion, base: u64, pixels: List<(Int, u8)>)
   | tile(tile: TileVersion, colors: List<u8>)
 
 const reasons: List<Text> = [
   "malformed", "bad_token", "forbidden", "out_of_range", "try_later", "unconfirmed", "no_paint",
-  "too_large",
+  "too_large", "no_such_painter",
 ]
 
 // Removes the whole frames from the front of `input`, and returns their messages.
@@ -90,6 +97,7 @@ fn read_message(edit fields: Cursor) -> Message {
     0x84 => :drawn(fields.be32(), fields.be32())
     0x90 => :enrolled(read_text(edit fields))
     0x91 => :marks(read_marks(edit fields))
+    0x92 => :struck(fields.be64())
     0xa0 => :pixels(read_tile_version(edit fields), fields.be64(), read_pixels(edit fields))
     0xa1 => :tile(read_tile_version(edit fields), read_colors(edit fields))
     else => panic("a frame is of an unknown kind")
@@ -104,11 +112,7 @@ fn read_text(edit fields: Cursor) -> Text {
 fn read_marks(edit fields: Cursor) -> List<Mark> {
   var marks = List<Mark>()
   while not fields.is_at_end() {
-    marks.push(Mark {
-      time: Int(fields.be64()),
-      color: fields.u8(),
-      painter: read_text(edit fields),
-    })
+    marks.push(Mark { time: fields.be64(), color: fields.u8(), painter: read_text(edit fields) })
   }
 
   marks

@@ -1,0 +1,84 @@
+import ./drawing { Stroke }
+import ./geometry { Coordinate, Point }
+import ./paint { Ration }
+import ./tile { Color }
+
+const plenty = Ration { capacity: 1000, refill_interval: 1s }
+
+fn at(second: Int) -> Moment { Moment.from_seconds(second) }
+
+fn State.dot(edit self, painter: Name, x: Coordinate, color: Color, second: Int) {
+  @painters.enroll(painter, painter, plenty, at(0))
+  badge = @painters.sign_in(painter) else panic("the painter was enrolled")
+  _ = drawing.draw(
+    edit self,
+    badge,
+    Stroke { shape: :dot(Point { x, y: 0 }), color },
+    plenty,
+    at(second),
+  )
+}
+
+fn State.finish(edit self, id: Str) -> Int {
+  loop {
+    if outcome(self, id) is some(marks_removed) { return marks_removed }
+    run_batch(edit self, id, batch_size: 2)
+  }
+}
+
+fn State.strike(edit self, painter: Name, from: Int, until: Int) -> Int {
+  id: Text = "{@strikes.size()}"
+  begin(edit self, id, "mod", Target { painter, from: at(from), until: at(until) }, at(0))
+  @finish(id)
+}
+
+fn State.top_row(self, width: Size) -> List<Color> {
+  copy @picture.tile(Point { x: 0, y: 0 }.tile()).colors[..width]
+}
+
+test "a strike uncovers what's beneath, and leaves what was painted over it" {
+  var state = State {}
+  state.dot("ann", 0, 1, second: 1)
+  for x in 0..4 { state.dot("vandal", x, 9, second: 2) }
+  state.dot("ann", 2, 2, second: 3)
+  state.dot("ann", 3, 9, second: 3)
+
+  expect state.strike("vandal", 0, 9) == 4
+  expect state.top_row(4) == [1, 0, 2, 9]
+  expect state.strike("vandal", 0, 9) == 0
+}
+
+test "a span includes both of its ends, and nothing else" {
+  var state = State {}
+  for x in 0..5 { state.dot("vandal", x, 9, second: x) }
+  expect state.strike("vandal", 1, 3) == 3
+  expect state.top_row(5) == [9, 0, 0, 0, 9]
+}
+
+test "a mark that was struck while it was covered never shows again" {
+  var state = State {}
+  for color, painter in ["ann", "ann2", "an"] { state.dot(painter, 0, u8(color + 1), second: 5) }
+  expect state.strike("ann2", 5, 5) == 1 and state.top_row(1) == [3]
+  expect state.strike("an", 5, 5) == 1 and state.top_row(1) == [1]
+}
+
+test "the latest mark is the one painted last, even if the clock went back" {
+  var state = State {}
+  state.dot("ann", 0, 1, second: 9)
+  state.dot("vandal", 0, 9, second: 8)
+  state.dot("bob", 0, 2, second: 7)
+  expect state.strike("vandal", 0, 9) == 1 and state.top_row(1) == [2]
+}
+
+test "what's painted while a strike is under way stays" {
+  var state = State {}
+  for x in 0..3 { state.dot("vandal", x, 9, second: 1) }
+  begin(edit state, "id", "mod", Target { painter: "vandal", from: at(0), until: at(9) }, at(1))
+  run_batch(edit state, "id", batch_size: 1)
+  expect state.top_row(4) == [0, 9, 9, 0]
+
+  state.dot("ann", 2, 1, second: 1)
+  state.dot("vandal", 3, 8, second: 1)
+  expect state.finish("id") == 3
+  expect state.top_row(4) == [0, 0, 1, 8]
+}
