@@ -1,0 +1,133 @@
+// Runs the built server on real sockets, with the largest requests and many clients, and prints how
+// long each part takes.
+import exec
+import net
+import settings
+import tasks
+import ./support/client { Message, Rectangle, Screen }
+
+const moderator_token: Literal = "the-moderators-long-token"
+
+// It's out of line with the tiles, so that it touches as many as it can.
+const largest_view = Rectangle { x: 31, y: 31, width: 2048, height: 2048 }
+const tiles_across_view = 65
+
+type Caller { socket: net.Conn, input: List<u8> = [], screen: Screen = Screen() }
+
+fn Caller.new(port: net.Port, first_request: [u8]) -> Caller {
+  var caller = Caller { socket: net.connect("127.0.0.1", port) }
+  replies = caller.ask_all([copy client.greeting[..], first_request])
+  check(replies is [:hello(..), :ok], "a caller is let in")
+  caller
+}
+
+// Waits for more input, applies its updates, and returns its replies.
+fn Caller.receive(edit self) -> List<Message> {
+  @input.extend(@socket.next() else panic("the server closed a connection"))
+  @screen.apply(client.take_messages(edit @input))
+}
+
+fn Caller.replies(edit self, count: Size) -> List<Message> {
+  var replies = List<Message>()
+  while replies.size < count { replies.append(@receive()) }
+  replies
+}
+
+fn Caller.ask_all(edit self, requests: [List<u8>]) -> List<Message> {
+  @socket.add(requests.join([]))
+  @replies(requests.size)
+}
+
+fn Caller.ask(edit self, request: List<u8>) -> Message { @ask_all([request])[0] }
+
+fn Caller.draw(edit self, requests: [List<u8>], pixels_in_each: Int) {
+  for reply in @ask_all(requests) {
+    check(reply is :drawn(cost, _) and cost == pixels_in_each, "a stroke is drawn whole")
+  }
+}
+
+fn new_painter(port: net.Port, name: Str) -> Caller {
+  var moderator = Caller(port, client.sign_in(moderator_token))
+  :enrolled(token) = moderator.ask(client.enroll(name)) else panic("a painter wasn't enrolled")
+  Caller(port, client.sign_in(token))
+}
+
+fn check(holds: Bool, what: Str) {
+  if not holds { panic("expected that {what}") }
+}
+
+fn timed<E>(name: Str, part: fn() fails E) {
+  start = Clock.monotonic()
+  part()
+  Console.print("{name}: {(Clock.monotonic() - start).ms()} ms")
+}
+
+fn try_largest_fill(port: net.Port) {
+  var painter = new_painter(port, "filler")
+  (wall, edge) = (65_535 - 64, 65_535)
+  painter.draw([client.line(3, wall, wall, wall, edge), client.line(3, wall, wall, edge, wall)], 65)
+  timed("the largest fill", () => painter.draw([client.fill(5, edge, edge, 4096)], 4096))
+  _ = painter.ask(client.watch(Rectangle { x: wall, y: wall, width: 65, height: 65 }))
+  check(painter.screen.count(5) == 4096, "the whole fill is shown")
+}
+
+fn try_largest_view_and_strike(port: net.Port) {
+  var vandal = new_painter(port, "vandal"), ann = new_painter(port, "ann")
+  lines = List.filled_by(tiles_across_view, row => client.line(9, 0, row * 32, 4095, row * 32))
+  timed("65 of the longest lines", () => vandal.draw(lines, 4096))
+
+  var moderator = Caller(port, client.sign_in(moderator_token))
+  timed("the largest view", () => { _ = moderator.ask(client.watch(largest_view)) })
+  held = moderator.screen.held()
+  check(held.size == tiles_across_view * tiles_across_view, "every tile in view is sent")
+  timed("the same, with every tile held", () => {
+    _ = moderator.ask(client.watch(largest_view, held))
+  })
+
+  timed("a strike of 266,240 marks", () => {
+    moderator.socket.add(client.strike_everything("vandal"))
+    dots = List.filled_by(20, i => client.dot(1, 0, i * 96))
+    timed("20 dots during a strike", () => ann.draw(dots, 1))
+    check(moderator.replies(1) == [:struck(266_240)], "every mark is struck")
+  })
+
+  _ = moderator.ask(client.inspect(0, 0))  // Any reply brings the view up to date.
+  check(
+    moderator.screen.count(9) == 0 and moderator.screen.count(1) == 20,
+    "only the dots are left",
+  )
+}
+
+fn try_crowd(port: net.Port) {
+  area = Rectangle { x: 9000, y: 9000, width: 100, height: 100 }
+  var viewers = List.filled_by(200, _ => Caller(port, client.watch(area)))
+  var painters = List.filled_by(50, i => new_painter(port, "painter-{i}"))
+  timed("5,000 dots from 50 painters to 200 viewers", () => {
+    tasks.each(edit painters, (row, painter) => {
+      painter.draw(List.filled_by(100, i => client.dot(2, area.x + i, area.y + row)), 1)
+    })
+
+    for edit viewer in viewers {
+      while viewer.screen.count(2) < 5000 { _ = viewer.receive() }
+    }
+  })
+}
+
+fn main() {
+  program = Env.get("PROGRAM") else panic("PROGRAM isn't set")
+  port = settings.port("PORT") else panic("PORT isn't set")
+  command = exec.any_program(program, ["--listen", "127.0.0.1:{port}", "--paint", "1000000"])
+  moderators = exec.EnvVar { name: "MODERATORS", value: "mod:{moderator_token}" }
+  :started(server) = exec.start(command, exec.Start {
+    output: :pipe,
+    error: :inherit,
+    settings: [moderators],
+  }) else panic("the server didn't start")
+
+  check(Exec.stream(server, :output)?.next() is not none, "the server listens")
+
+  try_largest_fill(port)
+  try_largest_view_and_strike(port)
+  try_crowd(port)
+  check(exec.stop(server, :term, 10s) is :exited(0), "the server stops cleanly")
+}
