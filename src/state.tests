@@ -1,0 +1,187 @@
+// Compares the server's logic with a plain model that's written from the spec, over random runs.
+import sim
+import /test/support/client { Rectangle, Screen }
+import ./drawing
+import ./paint { Ration }
+import ./protocol
+import ./view { View }
+
+// The runs stay in a small square around the place where four regions meet.
+const low = 492
+const high = 531
+const capacity = 2000
+const names: List<Text> = ["ann", "bob", "cy"]
+
+// ## The model
+
+type Place = (Int, Int)
+
+data ModelMark { place: Place, painter: Text, ms: Int, color: u8 }
+
+// `marks` is in the order that they were painted. Paint refills at a unit each millisecond.
+type Model {
+  marks: List<ModelMark> = [],
+  paint: Map<Text, Int> = Map.of(names, name => (name, capacity)),
+  ms: Int = 0,
+}
+
+fn Model.colors(self) -> Map<Place, u8> {
+  var colors = Map<Place, u8>()
+  for mark in @marks { colors[mark.place] = mark.color }
+  colors
+}
+
+fn Model.wait(edit self, ms: Int) {
+  @ms += ms
+  for name in names { @paint[name] = min(@paint_of(name) + ms, capacity) }
+}
+
+fn Model.paint_of(self, name: Str) -> Int { @paint.get(name) else panic("an unknown painter") }
+
+// Returns the paint that's left, or none if the stroke is refused.
+fn Model.draw(edit self, painter: Str, color: u8, places: [Place]) -> Int? {
+  left = @paint_of(painter) - places.size
+  if left < 0 { return none }
+  @paint[painter] = left
+  for place in places { @marks.push(ModelMark { place, painter, ms: @ms, color }) }
+  left
+}
+
+fn Model.fill(edit self, painter: Str, color: u8, start: Place, limit: Int) -> Int? {
+  colors = @colors()
+  var area = Set<Place>(), edge = Set.of([start])
+  while not edge.is_empty() {
+    area.add_all(edge)
+    if area.size > limit { return none }
+    around = edge.keys().flat_map(((x, y)) => [(x + 1, y), (x - 1, y), (x, y + 1), (x, y - 1)])
+    alike = around.filter(place => (colors.get(place) else 0) == (colors.get(start) else 0))
+    edge = Set.of(alike).difference(area)
+  }
+
+  @draw(painter, color, area.keys())
+}
+
+// ## The real thing, from a request's bytes to a client's screen
+
+const ration = Ration { capacity, refill_interval: 1ms }
+
+fn State.draw(edit self, painter: Str, request: [u8], ms: Int) -> Int? {
+  :draw(stroke) = protocol.parse(request[2..]) else panic("not a stroke")
+  badge = @painters.sign_in(painter) else panic("a painter's token is their name")
+  receipt = drawing.draw(edit self, badge, stroke, ration, Moment.from_ms(ms)) catch _ {
+    return none
+  }
+
+  receipt.paint_left
+}
+
+fn State.strike(edit self, request: [u8]) -> Int {
+  :strike(target) = protocol.parse(request[2..]) else panic("not a strike")
+  id: Text = "{@strikes.size()}"
+  strikes.begin(edit self, id, "mod", target, Moment.epoch())
+  loop {
+    if strikes.outcome(self, id) is some(marks_removed) { return marks_removed }
+    strikes.run_batch(edit self, id, batch_size: 30)
+  }
+}
+
+type Viewer { screen: Screen = Screen(), area: Rectangle, view: View }
+
+fn view_of(area: Rectangle, screen: Screen) -> View {
+  request = client.watch(area, screen.held())
+  :watch(viewport, held_tiles) = protocol.parse(request[2..]) else panic("not a watch")
+  View(viewport, held_tiles)
+}
+
+fn Viewer.new(area: Rectangle) -> Viewer { Viewer { area, view: view_of(area, Screen()) } }
+
+fn Viewer.pan(edit self, area: Rectangle) {
+  @area = area
+  @view = view_of(area, @screen)
+}
+
+fn Viewer.expect_to_see(edit self, state: State, model: Model) {
+  for region in @view.stale_regions(state.picture) {
+    catch_up = @view.catch_up(state.picture, region)
+    var input = catch_up.updates.flat_map(protocol.update_frame)
+    expect @screen.apply(client.take_messages(edit input)) == []
+    @view.record_sent(catch_up)
+  }
+
+  expect @view.stale_regions(state.picture) == []
+  colors = model.colors()
+  for x in @area.x..@area.x + @area.width {
+    for y in @area.y..@area.y + @area.height {
+      expect @screen.color_at(x, y) == (colors.get((x, y)) else 0)
+    }
+  }
+}
+
+// ## Runs
+
+type Action = dot | row | column | fill | strike | wait
+
+fn anywhere() -> Int { low + Sim.below(high - low + 1) }
+
+fn act(edit state: State, edit model: Model, action: Action, x: Int, y: Int) {
+  painter = names[Sim.below(names.size)]
+  color = u8(Sim.below(4))
+  span = List.filled_by(high - low + 1, i => low + i)
+  match action {
+    :dot => {
+      expect state.draw(painter, client.dot(color, x, y), model.ms)
+        == model.draw(painter, color, [(x, y)])
+    }
+    :row => {
+      expect state.draw(painter, client.line(color, low, y, high, y), model.ms)
+        == model.draw(painter, color, span.map(at => (at, y)))
+    }
+    :column => {
+      expect state.draw(painter, client.line(color, x, high, x, low), model.ms)
+        == model.draw(painter, color, span.map(at => (x, at)))
+    }
+    :fill => {
+      limit = 1 + Sim.below(3000)
+      expect state.draw(painter, client.fill(color, x, y, limit), model.ms)
+        == model.fill(painter, color, (x, y), limit)
+    }
+    :strike => {
+      from = Sim.below(model.ms / 50 + 1) * 50
+      until = from + Sim.below(3) * 50
+      count_before = model.marks.size
+      model.marks.retain(mark => not (mark.painter == painter and from <= mark.ms <= until))
+      expect state.strike(client.strike(painter, u64(from), u64(until)))
+        == count_before - model.marks.size
+    }
+    :wait => model.wait(50)
+  }
+}
+
+test "paint, fills, strikes and what viewers see all agree with the model" {
+  set_time_limit(120s)
+  simulate(() => {
+    var state = State {}, model = Model {}
+    for name in names { state.painters.enroll(name, name, ration, Moment.epoch()) }
+
+    // A border gives large fills something to stop at, unless it's blank or gets struck.
+    for edge in [low, high] {
+      act(edit state, edit model, :row, edge, edge)
+      act(edit state, edit model, :column, edge, edge)
+    }
+
+    square = Rectangle { x: low, y: low, width: high - low + 1, height: high - low + 1 }
+    var steady = Viewer(square), roaming = Viewer(square)
+    for _ in 0..40 {
+      act(edit state, edit model, Action.all[Sim.below(Action.all.size)], anywhere(), anywhere())
+      steady.expect_to_see(state, model)
+      if Sim.below(3) == 0 {
+        roaming.pan(Rectangle { x: anywhere(), y: anywhere(), width: 9, height: 9 })
+      }
+
+      if Sim.below(2) == 0 { roaming.expect_to_see(state, model) }
+    }
+
+    roaming.pan(square)
+    roaming.expect_to_see(state, model)
+  })
+}
