@@ -3,6 +3,7 @@
 // There's no limit to how much that is. So a strike is saved first and then carried out in batches,
 // which lets others paint meanwhile, and lets it go on after a crash.
 import server/store
+import ./geometry { Point }
 import ./history { StrokeKey }
 import ./painters { Name }
 import ./picture { Dot }
@@ -51,22 +52,21 @@ pub fn run_batch(edit state: State, id: Str, batch_size: Size = marks_per_batch)
   Target { painter, from, until } = strike.target
   keys = state.history.strokes_between(painter, from, until, strike.resume_after, batch_size)
 
-  var removed = 0
+  var uncovered = List<Point>()  // A pixel is here once for each mark that it loses.
   for key in keys {
-    if removed >= batch_size { break }
-    if key.revision <= strike.last_revision { removed += erase(edit state, key) }
+    if uncovered.size >= batch_size { break }
+    if key.revision <= strike.last_revision { uncovered.append(state.history.remove_stroke(key)) }
     strike.resume_after = key
   }
 
-  strike.marks_removed += removed
+  repaint(edit state, Set.of(uncovered).keys())
+  strike.marks_removed += uncovered.size
   strike.next_batch = if keys.is_empty() { none } else { strike.next_batch.map(time => time + 1ms) }
   state.strikes.put(id, strike)
 }
 
-// Removes a stroke, shows what survives at each of its pixels, and returns how many it had.
-fn erase(edit state: State, key: StrokeKey) -> Size {
-  points = state.history.remove_stroke(key)
+// Shows the latest surviving mark at each of the points.
+fn repaint(edit state: State, points: [Point]) {
   dots = points.map(point => Dot { point, color: state.history.top_color(point) })
   _ = state.picture.show(dots)
-  points.size
 }
