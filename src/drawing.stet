@@ -19,6 +19,15 @@ pub fn draw(
   ration: Ration,
   now: Moment,
 ) -> Receipt {
+  // A stroke that's refused changes nothing.
+  claim if fails { identical(state, old state) }
+
+  // Nobody spends more paint than they have.
+  spec had = (old state).painters.paint_of(badge.name, ration, now)
+  claim if succeeds {
+    result.cost <= had and state.painters.paint_of(badge.name, ration, now) == had - result.cost
+  }
+
   Stroke { shape, color } = stroke
   points = shape.points(state.picture)
   paint_left = state.painters.charge(badge, points.size, ration, now)

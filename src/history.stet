@@ -7,7 +7,8 @@ import ./tile { blank, Color, Revision }
 // A stroke is one dot, line or fill. It leaves the same mark on each pixel that it covers.
 pub data Mark { painter: Name, time: Moment, color: Color }
 
-pub data StrokeKey is Ordered { painter: Name, time: Moment, revision: Revision }
+// A stroke's painter, its time, and the revision that showed it.
+pub type StrokeKey = (Name, Moment, Revision)
 
 data Footprint { points: List<Point> }
 
@@ -21,18 +22,39 @@ pub History is store.Tables
 
 pub fn History.new() -> History { History {} }
 
+pub spec fn History.mark(self, point: Point, revision: Revision) -> Mark? {
+  @marks.row((point, revision))
+}
+
 pub fn History.add_stroke(edit self, revision: Revision, mark: Mark, points: [Point]) {
+  claim every point: Point {
+    every at: Revision {
+      @mark(point, at)
+        == if at == revision and points.has(point) {
+          some(mark)
+        } else {
+          (old self).mark(point, at)
+        }
+    }
+  }
+
   for point in points { @marks.put((point, revision), mark) }
-  @strokes.insert(
-    StrokeKey { painter: mark.painter, time: mark.time, revision },
-    Footprint { points },
-  )
+  @strokes.insert((mark.painter, mark.time, revision), Footprint { points })
 }
 
 // Removes a stroke's marks, and returns the pixels that had them.
 pub fn History.remove_stroke(edit self, key: StrokeKey) -> List<Point> {
+  // No other stroke's marks are touched.
+  claim every point: Point {
+    every at: Revision {
+      @mark(point, at)
+        == if at == key.2 and result.has(point) { none } else { (old self).mark(point, at) }
+    }
+  }
+
   footprint = @strokes.get(key) else panic("the stroke was just listed")
-  for point in footprint.points { @marks.remove((point, key.revision)) }
+  (_, _, revision) = key
+  for point in footprint.points { @marks.remove((point, revision)) }
   @strokes.remove(key)
   footprint.points
 }
@@ -46,9 +68,16 @@ pub fn History.strokes_between(
   after: StrokeKey?,
   count: Size,
 ) -> List<StrokeKey> {
-  first = StrokeKey { painter, time: from, revision: 0 }
-  last = StrokeKey { painter, time: until, revision: Int.max_value() }
-  @strokes.all().from(first).through(last).after(after).limit(count).keys()
+  claim every key in result { key.0 == painter }
+  tested claim every (_, time, _) in result { from <= time <= until }
+
+  @strokes.all()
+    .under(painter)
+    .from((painter, from))
+    .through((painter, until))
+    .after(after)
+    .limit(count)
+    .keys()
 }
 
 // Returns up to `count` of a pixel's marks, with the latest first.
@@ -56,7 +85,25 @@ pub fn History.latest_marks(self, point: Point, count: Size) -> List<Mark> {
   @marks.all().under(point).reversed().limit(count).values()
 }
 
+pub spec fn History.has_no_mark_after(self, point: Point, revision: Revision) -> Bool {
+  every at: Revision { at <= revision or @mark(point, at) is none }
+}
+
+// Whether `color` is that of the pixel's latest mark, or is blank if the pixel has no marks.
+pub spec fn History.is_top_color(self, point: Point, color: Color) -> Bool {
+  (color == blank or any at: Revision { @mark(point, at) is not none }) and every at: Revision {
+    if @mark(point, at) is some(mark) and @has_no_mark_after(point, at) { color == mark.color }
+  }
+}
+
 // Returns the color that a pixel should show.
 pub fn History.top_color(self, point: Point) -> Color {
-  @latest_marks(point, 1).first()?.color else blank
+  claim @is_top_color(point, result)
+
+  var marks = @marks.all().under(point).reversed()
+  latest = marks.next() else return blank
+  spec top = latest.key().1
+  prove @mark(point, top) == some(latest.value())
+  prove every at: Revision { at <= top or @mark(point, at) is none }
+  latest.value().color
 }

@@ -67,8 +67,20 @@ pub fn Painters.available_paint(self, badge: Badge, ration: Ration, now: Moment)
   @holder_of(badge).allowance.available(ration, now)
 }
 
+pub spec fn Painters.paint_of(self, name: Name, ration: Ration, now: Moment) -> Int {
+  painter = @by_name.row(name) else return 0
+  painter.allowance.available(ration, now)
+}
+
 // Takes `cost` from a painter's paint, and returns how much is left.
 pub fn Painters.charge(edit self, badge: Badge, cost: Size, ration: Ration, now: Moment) -> Amount {
+  spec had = (old self).paint_of(badge.name, ration, now)
+  claim if succeeds {
+    cost <= had and result == had - cost and @paint_of(badge.name, ration, now) == result
+  }
+
+  claim @by_name.differs_only_at(old @by_name, badge.name)
+
   painter = @holder_of(badge)
   allowance = painter.allowance.after_spending(cost, ration, now) else fail Refusal.no_paint
   @by_name.put(badge.name, Painter { ..painter, allowance })

@@ -1,7 +1,7 @@
 // What the canvas shows now. Only tiles that have been painted on are saved.
 import server/store
 import ./geometry { Point, RegionKey, TileKey }
-import ./tile { Color, Revision, Tile }
+import ./tile { blank, Color, Revision, Tile }
 
 const revision_key = "revision"
 
@@ -38,20 +38,67 @@ pub fn Picture.tiles_changed_since(self, revision: Revision, region: RegionKey) 
   @tiles.all_by(it => it.last_change).under(region).after((region, revision)).keys()
 }
 
+pub spec fn Picture.color_at(self, point: Point) -> Color {
+  saved = @tiles.row(point.tile()) else return blank
+  saved.colors[point.offset()]
+}
+
 pub data Dot { point: Point, color: Color }
+
+// Whether a pixel has taken the color of a dot that's on it, or has none and is as it was.
+spec fn is_painted(dots: [Dot], point: Point, before: Color, after: Color) -> Bool {
+  if dots.any(dot => dot.point == point) {
+    dots.any(dot => dot.point == point and dot.color == after)
+  } else {
+    after == before
+  }
+}
 
 // Shows the dots as one new revision, and returns it.
 pub fn Picture.show(edit self, dots: [Dot]) -> Revision {
+  claim every point: Point {
+    is_painted(dots, point, (old self).color_at(point), @color_at(point))
+  }
+
   revision = @revision() + 1
   @counters.put(revision_key, revision)
-  for key, dots_in_tile in dots.group_by(dot => dot.point.tile()) {
-    var edited = @tile(key)
-    for dot in dots_in_tile { edited.set(dot.point.offset(), dot.color, revision) }
-    if edited.version == revision {
-      @tiles.put(key, edited)
-      @region_versions.put(key.region(), revision)
+  by_tile = dots.group_by(dot => dot.point.tile())
+  for key, dots_in_tile in by_tile {
+    invariant every point: Point {
+      if by_tile.has(point.tile()) and not _rest.has(point.tile()) {
+        is_painted(dots, point, (old self).color_at(point), @color_at(point))
+      } else {
+        @color_at(point) == (old self).color_at(point)
+      }
     }
+
+    @show_in_tile(key, dots_in_tile, revision)
   }
 
   revision
+}
+
+fn Picture.show_in_tile(edit self, key: TileKey, dots: [Dot], revision: Revision) {
+  proved require dots.all(dot => dot.point.tile() == key)
+  claim every point: Point {
+    is_painted(dots, point, (old self).color_at(point), @color_at(point))
+  }
+
+  var edited = @tile(key)
+  spec original = edited
+  for done, dot in dots {
+    invariant edited.version == revision or edited.colors == original.colors
+    invariant every point: Point {
+      if point.tile() == key {
+        is_painted(dots[..done], point, @color_at(point), edited.colors[point.offset()])
+      }
+    }
+
+    edited.set(dot.point.offset(), dot.color, revision)
+  }
+
+  if edited.version == revision {
+    @tiles.put(key, edited)
+    @region_versions.put(key.region(), revision)
+  }
 }

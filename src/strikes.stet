@@ -55,7 +55,8 @@ pub fn run_batch(edit state: State, id: Str, batch_size: Size = marks_per_batch)
   var uncovered = List<Point>()  // A pixel is here once for each mark that it loses.
   for key in keys {
     if uncovered.size >= batch_size { break }
-    if key.revision <= strike.last_revision { uncovered.append(state.history.remove_stroke(key)) }
+    (_, _, revision) = key
+    if revision <= strike.last_revision { uncovered.append(state.history.remove_stroke(key)) }
     strike.resume_after = key
   }
 

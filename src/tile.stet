@@ -75,16 +75,28 @@ spec fn Tile.is_result_of(self, held: Tile, update: Update?) -> Bool {
   }
 }
 
+spec fn Tile.has_no_change_between(self, after: Revision, through: Revision) -> Bool {
+  every offset in 0..tile_area { not (after < @changed_at[offset] <= through) }
+}
+
 // Returns the smaller update for a viewer who has this tile as it was at `known`, or none if they
 // need none.
 pub fn Tile.update_since(self, known: Revision) -> Update? {
   // However old a viewer's copy is, the update brings it fully up to date.
   claim every held: Tile {
-    if @follows(held) and held.version >= known { @is_result_of(held, result) }
+    if @follows(held) and @has_no_change_between(held.version, known) {
+      @is_result_of(held, result)
+    }
   }
 
+  // It's the changed pixels or the whole tile, whichever is smaller.
+  spec changed_count = @changed_at.count(revision => revision > known)
   claim if result is some(:pixels(base, pixels)) {
-    base <= known and pixels_size(pixels.size) < whole_size
+    base <= known and pixels.size == changed_count and pixels_size(pixels.size) < whole_size
+  }
+
+  claim if result is some(:whole(_)) and known < @version {
+    whole_size <= pixels_size(changed_count)
   }
 
   if known == @version { return none }
