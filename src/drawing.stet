@@ -19,6 +19,8 @@ pub fn draw(
   ration: Ration,
   now: Moment,
 ) -> Receipt {
+  claim if (old state).is_consistent() { state.is_consistent() }
+
   // A stroke that's refused changes nothing.
   claim if fails { identical(state, old state) }
 

@@ -26,7 +26,21 @@ pub spec fn History.mark(self, point: Point, revision: Revision) -> Mark? {
   @marks.row((point, revision))
 }
 
+// Whether nothing here is later than `last`, and each stroke is filed under its marks' painter.
+pub spec fn History.is_valid(self, last: Int) -> Bool {
+  (every point: Point { @has_no_mark_after(point, last) }) and every key: StrokeKey {
+    if @strokes.row(key) is not none { key.2 <= last and @is_all_by(key.2, key.0) }
+  }
+}
+
+spec fn History.is_all_by(self, revision: Revision, painter: Name) -> Bool {
+  every point: Point {
+    if @mark(point, revision) is some(mark) { mark.painter == painter }
+  }
+}
+
 pub fn History.add_stroke(edit self, revision: Revision, mark: Mark, points: [Point]) {
+  claim if (old self).is_valid(revision - 1) { @is_valid(revision) }
   claim every point: Point {
     every at: Revision {
       @mark(point, at)
@@ -44,6 +58,10 @@ pub fn History.add_stroke(edit self, revision: Revision, mark: Mark, points: [Po
 
 // Removes a stroke's marks, and returns the pixels that had them.
 pub fn History.remove_stroke(edit self, key: StrokeKey) -> List<Point> {
+  claim every last: Int {
+    if (old self).is_valid(last) { @is_valid(last) and (old self).is_all_by(key.2, key.0) }
+  }
+
   // No other stroke's marks are touched.
   claim every point: Point {
     every at: Revision {
@@ -85,7 +103,7 @@ pub fn History.latest_marks(self, point: Point, count: Size) -> List<Mark> {
   @marks.all().under(point).reversed().limit(count).values()
 }
 
-pub spec fn History.has_no_mark_after(self, point: Point, revision: Revision) -> Bool {
+pub spec fn History.has_no_mark_after(self, point: Point, revision: Int) -> Bool {
   every at: Revision { at <= revision or @mark(point, at) is none }
 }
 

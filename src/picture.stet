@@ -56,6 +56,7 @@ spec fn is_painted(dots: [Dot], point: Point, before: Color, after: Color) -> Bo
 
 // Shows the dots as one new revision, and returns it.
 pub fn Picture.show(edit self, dots: [Dot]) -> Revision {
+  claim result == @revision() and result == (old self).revision() + 1
   claim every point: Point {
     is_painted(dots, point, (old self).color_at(point), @color_at(point))
   }

@@ -1,6 +1,7 @@
 // The saved data, and the rules that every change to it has to follow.
 import server/saved_state
 import server/store
+import ./geometry { Point }
 import ./history { History }
 import ./painters { Painters }
 import ./picture { Picture }
@@ -18,5 +19,15 @@ pub State is store.Tables
 pub const database = saved_state.Database<State>.new()
 
 pub State is saved_state.Stored {
-  fn rules(_before: State, _after: State, edit _tx: saved_state.Tx) {}
+  fn rules(before: State, after: State, edit _tx: saved_state.Tx) {
+    proved require if before.is_consistent() { after.is_consistent() }
+  }
 }
+
+// Every pixel shows its latest surviving mark.
+pub spec fn State.is_consistent(self) -> Bool {
+  @history.is_valid(@picture.revision())
+    and every point: Point { @history.is_top_color(point, @picture.color_at(point)) }
+}
+
+pub proof fn a_new_canvas_is_consistent() { claim State {}.is_consistent() }
