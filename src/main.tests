@@ -1,6 +1,8 @@
 // These tests run the real main on a simulated network, disk and clock.
 import tasks
-import server/scenarios { checkpoint, move_clock, power_loss, send_sigterm, start, wait }
+import server/scenarios {
+  checkpoint, move_clock, power_loss, send_sigterm, set_disk_fault, start, wait,
+}
 import /test/support/client { Rectangle, Screen, TileVersion }
 import ./scenes {
   connect, connect_as, enroll, join, look, marks_at, moderator_token, receive, send, send_last,
@@ -206,6 +208,29 @@ test "panning back sends just what changed meanwhile" {
     expect messages is [:pixels(_, _, [(1, 3)]), :ok]
     _ = screen.apply(messages)
     expect [screen.color_at(0, 0), screen.color_at(40, 40), screen.color_at(1, 0)] == [1, 2, 3]
+  })
+}
+
+test "a stroke that can't be saved is neither shown nor charged" {
+  with_server(() => {
+    join(["ann"])
+    _ = look("mod", corner)
+    set_disk_fault(:full)
+    expect send("ann", client.dot(1, 0, 0)) == [:refused("try_later")]
+    expect receive("mod") == []
+
+    set_disk_fault(:ok)
+    wait(1m)
+    expect send("ann", client.dot(2, 1, 0)) is [:drawn(1, 99)]
+    expect receive("mod") is [:pixels(_, _, [(1, 2)])]
+  })
+}
+
+test "a reply isn't held back while the next request waits for the disk" {
+  with_server(() => {
+    join(["ann"])
+    set_disk_fault(:slow(3s))
+    expect send("ann", client.check_paint() + client.dot(1, 0, 0)) == [:paint(100)]
   })
 }
 

@@ -66,6 +66,7 @@ pub fn handle_connection(edit connection: Connection, setup: Setup) {
     // Updates go first, so that a reply tells the caller that their view is up to date.
     if edit session.view is some(view) { send_updates(edit connection, edit view) }
     connection.send(reply.frame())
+    connection.flush()  // The next request may wait for the disk, or for a whole strike.
 
     // The caller may be speaking another protocol, or guessing tokens.
     if reply is :refused(:malformed | :bad_token) { return }
@@ -178,6 +179,7 @@ fn enroll(moderator: Moderator, name: Name, ration: Ration) -> Reply {
   token = painters.new_token()
   database.change(rules.no_caller(), (state, tx) => {
     state.painters.enroll(name, token, ration, tx.now)
+    tx.allow_when_full()  // Replacing a token is how a vandal is locked out.
     tx.log_after_commit("{moderator.name} enrolled {name}")
   })
 
@@ -211,6 +213,7 @@ fn Session.wait_for_strike(edit self, edit connection: Connection, id: Str) -> I
   loop {
     if strikes.outcome(database.state(), id) is some(marks_removed) { return marks_removed }
     if edit @view is some(view) { send_updates(edit connection, edit view) }
+    connection.flush()
     if listener.is_draining() { fail listener.EndReason.draining }
     _ = connection.wait_for(never_woken, update_interval, () => false)
   }
