@@ -13,3 +13,10 @@
 5. Panning back to a tile always brings it fully up to date, by changed pixels or the whole tile, whichever is smaller.
 6. Only a moderator can strike, and nobody paints under a name without its token.
 7. What the server has confirmed survives a crash.
+
+## Other rules
+- A strike gives no paint back, and doesn't ban. To lock a vandal out, enroll their name again and keep the new token.
+- Marks that others made stay as they are, even where a struck line was what bounded their fill.
+- A pixel that changed and then changed back still counts as changed, in an update and in its size.
+- If the server's clock is set back, a painter's paint doesn't refill until it reaches the time of their last stroke again.
+- History is kept until it's struck, so the data folder keeps growing, by roughly 100 bytes a mark.
