@@ -81,6 +81,11 @@ pub fn Painters.charge(edit self, badge: Badge, cost: Size, ration: Ration, now:
 
   claim @by_name.differs_only_at(old @by_name, badge.name)
 
+  // What's saved is the allowance that `after_spending` vouches for.
+  claim if succeeds and (old @by_name).row(badge.name) is some(before) {
+    @by_name.row(badge.name)?.allowance == before.allowance.after_spending(cost, ration, now)
+  }
+
   painter = @holder_of(badge)
   allowance = painter.allowance.after_spending(cost, ration, now) else fail Refusal.no_paint
   @by_name.put(badge.name, Painter { ..painter, allowance })
