@@ -27,8 +27,14 @@ pub fn Point.tile(self) -> TileKey { TileKey { column: @x / tile_size, row: @y /
 
 pub fn Point.offset(self) -> Offset { @y % tile_size * tile_size + @x % tile_size }
 
+pub spec fn Point.touches(self, other: Point) -> Bool {
+  (@x - other.x).abs() + (@y - other.y).abs() == 1
+}
+
 // Returns the points that share a side with this one.
 pub fn Point.neighbors(self) -> List<Point> {
+  claim every other: Point { result.has(other) == other.touches(self) }
+
   [(@x - 1, @y), (@x + 1, @y), (@x, @y - 1), (@x, @y + 1)].filter_map(((x, y)) => Point.of(x, y))
 }
 

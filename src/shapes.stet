@@ -11,8 +11,24 @@ pub type FillLimit = Int where 1 <= it <= max_stroke_pixels
 
 pub type Shape = dot(Point) | line(from: Point, to: Point) | fill(start: Point, limit: FillLimit)
 
+// Whether `points` has each pixel of the shape once, and no other, and is within its limit.
+pub spec fn Shape.covers(self, picture: Picture, points: [Point]) -> Bool {
+  points.all_distinct(point => point) and match self {
+    :dot(point) => points == [point]
+    :line(from, to) => points.size <= 4096 and is_line(from, to, points)
+    :fill(start, limit) => points.size <= limit and is_area(picture, start, points)
+  }
+}
+
 // Returns each pixel of the shape once. It changes nothing, so a refusal can't leave a part behind.
 pub fn Shape.points(self, picture: Picture) -> List<Point> {
+  claim if succeeds { @covers(picture, result) }
+
+  // A shape is only refused if it's over its limit.
+  claim if fails {
+    fails :too_large and every points: List<Point> { not @covers(picture, points) }
+  }
+
   match self {
     :dot(point) => [point]
     :line(from, to) => line(from, to)
@@ -22,8 +38,29 @@ pub fn Shape.points(self, picture: Picture) -> List<Point> {
 
 // ## Lines
 
+spec fn is_line(from: Point, to: Point, points: [Point]) -> Bool {
+  steps = max((to.x - from.x).abs(), (to.y - from.y).abs())
+  points.size == steps + 1 and points[0] == from and every step in 1..points.size {
+    is_nearest(points[step].x - from.x, (to.x - from.x) * step, steps)
+      and is_nearest(points[step].y - from.y, (to.y - from.y) * step, steps)
+  }
+}
+
+// Whether `whole` is the nearest whole number to a fraction, with a tie going to the higher one.
+spec fn is_nearest(whole: Int, numerator: Int, denominator: Int) -> Bool {
+  -denominator < 2 * (whole * denominator - numerator) <= denominator
+}
+
 // Returns a pixel for each step along the line's longer side, including both ends.
 fn line(from: Point, to: Point) -> List<Point> {
+  claim if succeeds {
+    result.size <= 4096 and is_line(from, to, result) and result.all_distinct(point => point)
+  }
+
+  claim if fails {
+    fails :too_large and max((to.x - from.x).abs(), (to.y - from.y).abs()) >= 4096
+  }
+
   steps = max((to.x - from.x).abs(), (to.y - from.y).abs())
   if steps == 0 { return [from] }
   if steps + 1 > max_stroke_pixels { fail Refusal.too_large }
@@ -35,22 +72,100 @@ fn line(from: Point, to: Point) -> List<Point> {
 
 // Halves round up whichever way the line runs, so drawing it backward covers the same pixels.
 fn interpolate(from: Coordinate, to: Coordinate, step: Int, steps: Int) -> Coordinate {
+  claim if steps > 0 and 0 <= step <= steps { is_nearest(result - from, (to - from) * step, steps) }
+  claim if steps > 0 and 0 <= step <= steps and (to - from).abs() == steps {
+    result == if from < to { from + step } else { from - step }
+  }
+
   scaled = from * (steps - step) + to * step
   (2 * scaled + steps) / (2 * steps)
 }
 
 // ## Fills
 
+// Whether paint that's poured at `start` would stay within `points`.
+spec fn holds_paint(picture: Picture, start: Point, points: [Point]) -> Bool {
+  points.has(start) and every point in points {
+    every next: Point {
+      if next.touches(point) and picture.color_at(next) == picture.color_at(start) {
+        points.has(next)
+      }
+    }
+  }
+}
+
+// Whether that paint has to reach each of `points`.
+spec fn is_reached(picture: Picture, start: Point, points: [Point]) -> Bool {
+  every basin: List<Point> {
+    if holds_paint(picture, start, basin) {
+      every point in points { basin.has(point) }
+    }
+  }
+}
+
+spec fn is_area(picture: Picture, start: Point, points: [Point]) -> Bool {
+  holds_paint(picture, start, points)
+    and is_reached(picture, start, points)
+    and every point in points { picture.color_at(point) == picture.color_at(start) }
+}
+
 // Returns the pixels of `start`'s color that are joined to it by their sides.
 fn flood(picture: Picture, start: Point, limit: FillLimit) -> List<Point> {
+  claim if succeeds {
+    result.size <= limit and is_area(picture, start, result) and result.all_distinct(point => point)
+  }
+
+  claim if fails {
+    fails :too_large and every basin: List<Point> {
+      if holds_paint(picture, start, basin) { basin.size > limit }
+    }
+  }
+
   var cache = TileCache {}
   color = cache.color_at(picture, start)
   var area = Set.of([start]), unexplored: List<Point> = [start]
   while unexplored.pop() is some(point) {
-    for neighbor in point.neighbors() {
+    invariant cache.agrees_with(picture) and area.has(start) and area.size <= limit
+    invariant every waiting in unexplored { area.has(waiting) }
+    invariant every found in area { picture.color_at(found) == color }
+    invariant every basin: List<Point> {
+      if holds_paint(picture, start, basin) {
+        every found in area { basin.has(found) }
+      }
+    }
+
+    invariant every found in area {
+      unexplored.has(found) or is_explored(picture, color, area, found)
+    }
+
+    neighbors = point.neighbors()
+    for done, neighbor in neighbors {
+      invariant cache.agrees_with(picture) and area.has(start) and area.has(point)
+      invariant every waiting in unexplored { area.has(waiting) }
+      invariant every found in area { picture.color_at(found) == color }
+      invariant every basin: List<Point> {
+        if holds_paint(picture, start, basin) {
+          every found in area { basin.has(found) }
+        }
+      }
+
+      invariant every found in area {
+        found == point or unexplored.has(found) or is_explored(picture, color, area, found)
+      }
+
+      invariant every i in 0..done {
+        picture.color_at(neighbors[i]) != color or area.has(neighbors[i])
+      }
+
       if cache.color_at(picture, neighbor) == color and area.add(neighbor) {
         unexplored.push(neighbor)
       }
+    }
+
+    prove every basin: List<Point> {
+      if holds_paint(picture, start, basin) { area.size <= basin.size }
+    } by {
+      pigeonhole(area.keys(), found => found, basin)
     }
 
     if area.size > limit { fail Refusal.too_large }
@@ -59,10 +174,28 @@ fn flood(picture: Picture, start: Point, limit: FillLimit) -> List<Point> {
   area.keys()
 }
 
+spec fn is_explored(picture: Picture, color: Color, area: Set<Point>, point: Point) -> Bool {
+  every next: Point {
+    if next.touches(point) and picture.color_at(next) == color { area.has(next) }
+  }
+}
+
 // Saves a fill from reading a tile again for each of its pixels.
 type TileCache { tiles: Map<TileKey, Colors> = Map() }
 
+spec fn TileCache.agrees_with(self, picture: Picture) -> Bool {
+  every point: Point {
+    if @tiles.get(point.tile()) is some(colors) {
+      colors[point.offset()] == picture.color_at(point)
+    }
+  }
+}
+
 fn TileCache.color_at(edit self, picture: Picture, point: Point) -> Color {
+  claim if (old self).agrees_with(picture) {
+    result == picture.color_at(point) and @agrees_with(picture)
+  }
+
   key = point.tile()
   @tiles.get_or_insert_by(key, () => picture.tile(key).colors)[point.offset()]
 }
