@@ -1,4 +1,5 @@
 // Paints a stroke, which changes the painter's paint, the picture and its history together.
+import ./geometry { Point }
 import ./history { Mark }
 import ./paint { Amount, Ration }
 import ./painters { Badge }
@@ -27,11 +28,45 @@ pub fn draw(
   // Nobody spends more paint than they have.
   spec had = (old state).painters.paint_of(badge.name, ration, now)
   claim if succeeds {
-    result.cost <= had and state.painters.paint_of(badge.name, ration, now) == had - result.cost
+    result.cost <= had
+      and result.paint_left == had - result.cost
+      and state.painters.paint_of(badge.name, ration, now) == result.paint_left
+  }
+
+  // A stroke is applied whole. Each pixel of its shape, and no other, takes its color, gets its
+  // painter's mark and costs one unit.
+  spec next = (old state).picture.revision() + 1
+  spec mark = Mark { painter: badge.name, time: now, color: stroke.color }
+  claim if succeeds {
+    state.history.footprint((badge.name, now, next)) is some(covered)
+      and stroke.shape.covers((old state).picture, covered)
+      and result.cost == covered.size
+      and state.history.adds_stroke((old state).history, next, mark, covered)
+      and every point: Point {
+        state.picture.color_at(point)
+          == if covered.has(point) { stroke.color } else { (old state).picture.color_at(point) }
+      }
+  }
+
+  // It takes the painter's current token, a shape that's within its limit, and enough paint. With
+  // those, it's never refused.
+  claim if succeeds { (old state).painters.honors(badge) }
+  claim every covered: List<Point> {
+    if (old state).painters.honors(badge)
+        and stroke.shape.covers((old state).picture, covered)
+        and covered.size <= had {
+      succeeds
+    }
   }
 
   Stroke { shape, color } = stroke
   points = shape.points(state.picture)
+  prove every covered: List<Point> {
+    if shape.covers(state.picture, covered) { covered.size == points.size }
+  } by {
+    shapes.has_one_size(shape, state.picture, covered, points)
+  }
+
   paint_left = state.painters.charge(badge, points.size, ration, now)
   revision = state.picture.show(points.map(point => Dot { point, color }))
   state.history.add_stroke(revision, Mark { painter: badge.name, time: now, color }, points)

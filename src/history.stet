@@ -26,6 +26,24 @@ pub spec fn History.mark(self, point: Point, revision: Revision) -> Mark? {
   @marks.row((point, revision))
 }
 
+pub spec fn History.footprint(self, key: StrokeKey) -> List<Point>? { @strokes.row(key)?.points }
+
+// Whether this is `before` with one more stroke, which left `mark` on each of `points`.
+pub spec fn History.adds_stroke(
+  self,
+  before: History,
+  revision: Revision,
+  mark: Mark,
+  points: [Point],
+) -> Bool {
+  every point: Point {
+    every at: Revision {
+      @mark(point, at)
+        == if at == revision and points.has(point) { some(mark) } else { before.mark(point, at) }
+    }
+  }
+}
+
 // Whether nothing here is later than `last`, and each stroke is filed under its marks' painter.
 pub spec fn History.is_valid(self, last: Int) -> Bool {
   (every point: Point { @has_no_mark_after(point, last) }) and every key: StrokeKey {
@@ -41,16 +59,8 @@ spec fn History.is_all_by(self, revision: Revision, painter: Name) -> Bool {
 
 pub fn History.add_stroke(edit self, revision: Revision, mark: Mark, points: [Point]) {
   claim if (old self).is_valid(revision - 1) { @is_valid(revision) }
-  claim every point: Point {
-    every at: Revision {
-      @mark(point, at)
-        == if at == revision and points.has(point) {
-          some(mark)
-        } else {
-          (old self).mark(point, at)
-        }
-    }
-  }
+  claim @adds_stroke(old self, revision, mark, points)
+  claim @footprint((mark.painter, mark.time, revision)) is some(filed) and filed == points
 
   for point in points { @marks.put((point, revision), mark) }
   @strokes.insert((mark.painter, mark.time, revision), Footprint { points })

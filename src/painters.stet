@@ -55,6 +55,11 @@ pub fn Painters.sign_in(self, token: Str) -> Badge? {
   Badge { name, token_hash }
 }
 
+// Whether the badge was given for the token that its painter has now.
+pub spec fn Painters.honors(self, badge: Badge) -> Bool {
+  @by_name.row(badge.name) is some(painter) and painter.token_hash == badge.token_hash
+}
+
 fn Painters.holder_of(self, badge: Badge) -> Painter {
   if @by_name.get(badge.name) is some(painter) and painter.token_hash == badge.token_hash {
     return painter
@@ -75,8 +80,12 @@ pub spec fn Painters.paint_of(self, name: Name, ration: Ration, now: Moment) -> 
 // Takes `cost` from a painter's paint, and returns how much is left.
 pub fn Painters.charge(edit self, badge: Badge, cost: Size, ration: Ration, now: Moment) -> Amount {
   spec had = (old self).paint_of(badge.name, ration, now)
-  claim if succeeds {
-    cost <= had and result == had - cost and @paint_of(badge.name, ration, now) == result
+  claim if not (old self).honors(badge) {
+    fails :bad_token
+  } else if cost > had {
+    fails :no_paint
+  } else {
+    succeeds and result == had - cost and @paint_of(badge.name, ration, now) == result
   }
 
   claim @by_name.differs_only_at(old @by_name, badge.name)

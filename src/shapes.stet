@@ -20,6 +20,22 @@ pub spec fn Shape.covers(self, picture: Picture, points: [Point]) -> Bool {
   }
 }
 
+// However its pixels are listed, a shape has one size.
+pub proof fn has_one_size(
+  shape: Shape,
+  picture: Picture,
+  points: List<Point>,
+  others: List<Point>,
+) {
+  require shape.covers(picture, points), shape.covers(picture, others)
+  claim points.size == others.size
+
+  if shape is :fill(..) {
+    pigeonhole(points, point => point, others)
+    pigeonhole(others, point => point, points)
+  }
+}
+
 // Returns each pixel of the shape once. It changes nothing, so a refusal can't leave a part behind.
 pub fn Shape.points(self, picture: Picture) -> List<Point> {
   claim if succeeds { @covers(picture, result) }
