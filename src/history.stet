@@ -44,16 +44,29 @@ pub spec fn History.adds_stroke(
   }
 }
 
-// Whether nothing here is later than `last`, and each stroke is filed under its marks' painter.
+// Whether nothing here is later than `last`, and the marks and the strokes agree.
 pub spec fn History.is_valid(self, last: Int) -> Bool {
-  (every point: Point { @has_no_mark_after(point, last) }) and every key: StrokeKey {
-    if @strokes.row(key) is not none { key.2 <= last and @is_all_by(key.2, key.0) }
+  (every point: Point { @has_no_mark_after(point, last) })
+    and @has_every_mark_filed()
+    and every key: StrokeKey {
+      if @footprint(key) is not none { key.2 <= last and @owns_its_revision(key) }
+    }
+}
+
+// Whether each mark can be found from its painter and its time.
+spec fn History.has_every_mark_filed(self) -> Bool {
+  every point: Point {
+    every at: Revision {
+      if @mark(point, at) is some(mark) {
+        @footprint((mark.painter, mark.time, at)) is some(points) and points.has(point)
+      }
+    }
   }
 }
 
-spec fn History.is_all_by(self, revision: Revision, painter: Name) -> Bool {
+spec fn History.owns_its_revision(self, key: StrokeKey) -> Bool {
   every point: Point {
-    if @mark(point, revision) is some(mark) { mark.painter == painter }
+    if @mark(point, key.2) is some(mark) { mark.painter == key.0 and mark.time == key.1 }
   }
 }
 
@@ -64,12 +77,23 @@ pub fn History.add_stroke(edit self, revision: Revision, mark: Mark, points: [Po
 
   for point in points { @marks.put((point, revision), mark) }
   @strokes.insert((mark.painter, mark.time, revision), Footprint { points })
+  prove @adds_stroke(old self, revision, mark, points)
+  prove @footprint((mark.painter, mark.time, revision)) is some(filed) and filed == points
+  prove every key: StrokeKey {
+    key.2 == revision or @footprint(key) == (old self).footprint(key)
+  }
+
+  prove if (old self).is_valid(revision - 1) { @has_every_mark_filed() }
 }
 
 // Removes a stroke's marks, and returns the pixels that had them.
 pub fn History.remove_stroke(edit self, key: StrokeKey) -> List<Point> {
   claim every last: Int {
-    if (old self).is_valid(last) { @is_valid(last) and (old self).is_all_by(key.2, key.0) }
+    if (old self).is_valid(last) {
+      @is_valid(last)
+        and (old self).owns_its_revision(key)
+        and every point: Point { @mark(point, key.2) is none }
+    }
   }
 
   // No other stroke's marks are touched.
@@ -87,6 +111,16 @@ pub fn History.remove_stroke(edit self, key: StrokeKey) -> List<Point> {
   footprint.points
 }
 
+pub spec fn is_between(
+  key: StrokeKey,
+  painter: Name,
+  from: Moment,
+  until: Moment,
+  after: StrokeKey?,
+) -> Bool {
+  key.0 == painter and from <= key.1 <= until and if after is some(last) { last < key }
+}
+
 // Returns up to `count` of a painter's strokes that follow `after`, with the oldest first.
 pub fn History.strokes_between(
   self,
@@ -96,16 +130,64 @@ pub fn History.strokes_between(
   after: StrokeKey?,
   count: Size,
 ) -> List<StrokeKey> {
-  claim every key in result { key.0 == painter }
-  tested claim every (_, time, _) in result { from <= time <= until }
+  claim every key in result { key.0 == painter and from <= key.1 <= until }
+  claim every key in result { @footprint(key) is not none }
+  claim every j in 0..result.size {
+    every i in 0..j { result[i] < result[j] }
+  }
 
-  @strokes.all()
-    .under(painter)
-    .from((painter, from))
-    .through((painter, until))
-    .after(after)
-    .limit(count)
-    .keys()
+  // None is skipped, and none is given again.
+  spec is_own_cursor = if after is some(last) { last.0 == painter }
+  claim if is_own_cursor {
+    every key in result { is_between(key, painter, from, until, after) }
+  }
+
+  claim every key: StrokeKey {
+    if is_own_cursor
+        and count > 0
+        and @footprint(key) is not none
+        and is_between(key, painter, from, until, after) {
+      result.has(key) or (result.size > 0 and every listed in result { listed < key })
+    }
+  }
+
+  in_span = @strokes.all().under(painter).from((painter, from)).through((painter, until))
+  prove every key: StrokeKey {
+    (in_span.plan.rows.get(key) is not none)
+      == (@footprint(key) is not none and is_between(key, painter, from, until, none))
+  } by {
+    time_bounds_keys(painter, from, key)
+    time_bounds_keys(painter, until, key)
+  }
+
+  left = in_span.after(after)
+  prove every key: StrokeKey {
+    if is_own_cursor {
+      (left.plan.rows.get(key) is not none)
+        == (@footprint(key) is not none and is_between(key, painter, from, until, after))
+    }
+  } by {
+    if after is some(last) { key_bounds_keys(last, key) }
+  }
+
+  left.limit(count).keys()
+}
+
+// The store describes a walk's bounds by `follows` and `covers`. These lemmas turn those into
+// comparisons.
+spec fn follows(bound: store.Prefix<StrokeKey>, key: StrokeKey) -> Bool { bound.follows(key) }
+
+spec fn covers(bound: store.Prefix<StrokeKey>, key: StrokeKey) -> Bool { bound.covers(key) }
+
+proof fn time_bounds_keys(painter: Name, time: Moment, key: StrokeKey) {
+  claim covers(painter, key) == (key.0 == painter)
+  claim if key.0 == painter { follows((painter, time), key) == (key.1 < time) }
+  claim if key.0 == painter { covers((painter, time), key) == (key.1 == time) }
+}
+
+proof fn key_bounds_keys(bound: StrokeKey, key: StrokeKey) {
+  claim if key.0 == bound.0 { follows(bound, key) == (key < bound) }
+  claim covers(bound, key) == (key == bound)
 }
 
 // Returns up to `count` of a pixel's marks, with the latest first.

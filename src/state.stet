@@ -24,10 +24,15 @@ pub State is saved_state.Stored {
   }
 }
 
-// Every pixel shows its latest surviving mark.
+// Every pixel shows its latest surviving mark, and no strike has missed a mark.
 pub spec fn State.is_consistent(self) -> Bool {
   @history.is_valid(@picture.revision())
-    and every point: Point { @history.is_top_color(point, @picture.color_at(point)) }
+    and (every point: Point { @history.is_top_color(point, @picture.color_at(point)) })
+    and every id: Text {
+      if @strikes.row(id) is some(strike) {
+        strike.last_revision <= @picture.revision() and strike.has_missed_nothing(@history)
+      }
+    }
 }
 
 pub proof fn a_new_canvas_is_consistent() { claim State {}.is_consistent() }

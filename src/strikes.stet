@@ -4,7 +4,7 @@
 // which lets others paint meanwhile, and lets it go on after a crash.
 import server/store
 import ./geometry { Point }
-import ./history { History, StrokeKey }
+import ./history { History, Mark, StrokeKey }
 import ./painters { Name }
 import ./picture { Dot, Picture }
 import ./state { State }
@@ -12,6 +12,9 @@ import ./tile { Revision }
 
 // A batch ends with the stroke that brings it to this many marks.
 const marks_per_batch = 1024
+
+// An empty batch would look like the end of the strike.
+type BatchSize = Size where it >= 1
 
 // Both ends of the span are included.
 pub data Target { painter: Name, from: Moment, until: Moment }
@@ -25,6 +28,39 @@ pub data Strike {
   next_batch: Moment?,  // none once the strike is finished
 }
 
+// Whether a mark that was painted at `revision` is one that this strike is to remove.
+pub spec fn Strike.covers(self, mark: Mark, revision: Revision) -> Bool {
+  mark.painter == @target.painter
+    and @target.from <= mark.time <= @target.until
+    and revision <= @last_revision
+}
+
+// Whether the batches that are still to come won't look at a stroke.
+spec fn Strike.has_passed(self, key: StrokeKey) -> Bool {
+  @next_batch is none or (@resume_after is some(last) and not (last < key))
+}
+
+// Whether it has left behind none of the marks that it covers.
+pub spec fn Strike.has_missed_nothing(self, history: History) -> Bool {
+  (if @resume_after is some(last) { last.0 == @target.painter }) and every point: Point {
+    every at: Revision {
+      if history.mark(point, at) is some(mark) and @covers(mark, at) {
+        not @has_passed((mark.painter, mark.time, at))
+      }
+    }
+  }
+}
+
+// Whether a batch has finished it, or taken it past another of the strokes in `history`.
+spec fn Strike.is_ahead_of(self, before: Strike, history: History) -> Bool {
+  @target == before.target
+    and @last_revision == before.last_revision
+    and (@next_batch is none
+      or (@resume_after is some(key)
+        and history.footprint(key) is not none
+        and not before.has_passed(key)))
+}
+
 pub data StrikeIndexes { next_batch: store.Due }
 
 pub StrikeIndexes is store.Indexes<Text, Strike> {
@@ -32,12 +68,28 @@ pub StrikeIndexes is store.Indexes<Text, Strike> {
 }
 
 pub fn begin(edit state: State, id: Str, moderator: Str, target: Target, now: Moment) {
+  claim if (old state).is_consistent() { state.is_consistent() }
+
+  // It covers the marks that the painter has made in the span so far, and no later ones.
+  claim state.strikes.row(id) is some(order)
+    and order.target == target
+    and order.last_revision == state.picture.revision()
+
   last_revision = state.picture.revision()
   state.strikes.insert(id, Strike { moderator, target, last_revision, next_batch: now })
 }
 
 // Returns how many marks a strike removed, or none if it isn't finished.
 pub fn outcome(state: State, id: Str) -> Int? {
+  // Once a strike is said to be finished, none of the marks that it covers is left.
+  claim if state.is_consistent() and result is not none {
+    state.strikes.row(id) is some(order) and every point: Point {
+      every at: Revision {
+        if state.history.mark(point, at) is some(mark) { not order.covers(mark, at) }
+      }
+    }
+  }
+
   strike = find(state, id)
   if strike.next_batch is none { strike.marks_removed } else { none }
 }
@@ -46,8 +98,15 @@ fn find(state: State, id: Str) -> Strike {
   state.strikes.get(id) else panic("a strike is never removed")
 }
 
-pub fn run_batch(edit state: State, id: Str, batch_size: Size = marks_per_batch) {
+pub fn run_batch(edit state: State, id: Str, batch_size: BatchSize = marks_per_batch) {
   claim if (old state).is_consistent() { state.is_consistent() }
+
+  // It only removes marks that the strike covers, and it always gets further.
+  claim if (old state).is_consistent() and (old state).strikes.row(id) is some(order) {
+    order.explains((old state).history, state.history)
+      and state.strikes.row(id) is some(updated)
+      and updated.is_ahead_of(order, (old state).history)
+  }
 
   // A strike never disturbs a pixel whose latest mark is someone else's.
   claim if (old state).is_consistent() and (old state).strikes.row(id) is some(order) {
@@ -70,34 +129,57 @@ pub fn run_batch(edit state: State, id: Str, batch_size: Size = marks_per_batch)
   state.strikes.put(id, strike)
 }
 
-// Whether `after` is `before` without some of one painter's marks, which were all on `points`.
-spec fn lost_only(before: History, after: History, painter: Name, points: [Point]) -> Bool {
+// Whether `after` is `before` without some of the marks that this strike covers.
+pub spec fn Strike.explains(self, before: History, after: History) -> Bool {
   every point: Point {
     every at: Revision {
       after.mark(point, at) == before.mark(point, at)
         or (after.mark(point, at) is none
-          and before.mark(point, at)?.painter == painter
-          and points.has(point))
+          and before.mark(point, at) is some(mark)
+          and @covers(mark, at))
+    }
+  }
+}
+
+spec fn differs_only_on(points: [Point], before: History, after: History) -> Bool {
+  every point: Point {
+    every at: Revision {
+      after.mark(point, at) == before.mark(point, at) or points.has(point)
     }
   }
 }
 
 // Removes the next strokes, and returns the pixel of each of their marks. The oldest go first, so
 // that viewers aren't shown struck marks that had been covered.
-fn Strike.remove_batch(edit self, edit history: History, batch_size: Size) -> List<Point> {
+fn Strike.remove_batch(edit self, edit history: History, batch_size: BatchSize) -> List<Point> {
+  claim differs_only_on(result, old history, history)
   claim every last: Int {
-    if (old history).is_valid(last) {
-      history.is_valid(last) and lost_only(old history, history, old @target.painter, result)
+    if (old history).is_valid(last) and (old self).has_missed_nothing(old history) {
+      history.is_valid(last)
+        and (old self).explains(old history, history)
+        and @has_missed_nothing(history)
+        and @is_ahead_of(old self, old history)
     }
   }
 
   Target { painter, from, until } = @target
   keys = history.strokes_between(painter, from, until, @resume_after, batch_size)
   var uncovered = List<Point>()
-  for key in keys {
+  for done, key in keys {
+    invariant @target == old @target and @last_revision == old @last_revision
+    invariant @next_batch == old @next_batch
+    invariant @resume_after == if done == 0 { old @resume_after } else { some(keys[done - 1]) }
+    invariant done > 0 or uncovered.is_empty()
+    invariant differs_only_on(uncovered, old history, history)
     invariant every last: Int {
       if (old history).is_valid(last) {
-        history.is_valid(last) and lost_only(old history, history, painter, uncovered)
+        history.is_valid(last) and (old self).explains(old history, history)
+      }
+    }
+
+    invariant every last: Int {
+      if (old history).is_valid(last) and (old self).has_missed_nothing(old history) {
+        @has_missed_nothing(history)
       }
     }
 
