@@ -11,7 +11,7 @@ import server/jobs
 import server/listener
 import server/saved_state
 import server/saved_state_disk
-import ./paint { Amount, Interval, Ration }
+import ./paint { Allowance, Amount, Interval, Ration }
 import ./state { database }
 import ./strikes
 import ./talk
@@ -31,6 +31,9 @@ fn carry_out_strikes() {
 }
 
 fn serve(address: net.Address, setup: talk.Setup) {
+  // Paint always refills at the ration that the server was started with.
+  claim before Allowance.after_spending(_, _, ration, _) { ration == setup.ration }
+
   has_listened = listener.serve(
     address.host,
     address.port,

@@ -43,6 +43,9 @@ pub fn new_token() -> Text { codec.hex(Random.bytes(token_random_bytes)) }
 // Adds a painter, or replaces the token of one who is already enrolled and leaves their paint
 // alone.
 pub fn Painters.enroll(edit self, name: Name, token: Str, ration: Ration, now: Moment) {
+  claim @by_name.differs_only_at(old @by_name, name)
+  claim @allowance_of(name) == ((old self).allowance_of(name) else Allowance.full(ration, now))
+
   allowance = @by_name.get(name)?.allowance else Allowance.full(ration, now)
   @by_name.put(name, Painter { token_hash: sha256.sha256(token), allowance })
 }
@@ -72,6 +75,22 @@ pub fn Painters.available_paint(self, badge: Badge, ration: Ration, now: Moment)
   @holder_of(badge).allowance.available(ration, now)
 }
 
+pub spec fn Painters.allowance_of(self, name: Name) -> Allowance? { @by_name.row(name)?.allowance }
+
+// Whether a painter's allowance is what was left of the one in `before` after they spent `cost`.
+// The ration is a setting and isn't saved, so a claim in main.stet says which one it is.
+pub spec fn Painters.has_charged(
+  self,
+  before: Painters,
+  name: Name,
+  cost: Size,
+  now: Moment,
+) -> Bool {
+  before.allowance_of(name) is some(had)
+    and @allowance_of(name) is some(left)
+    and any ration: Ration { had.after_spending(cost, ration, now) == some(left) }
+}
+
 pub spec fn Painters.paint_of(self, name: Name, ration: Ration, now: Moment) -> Int {
   painter = @by_name.row(name) else return 0
   painter.allowance.available(ration, now)
@@ -94,6 +113,8 @@ pub fn Painters.charge(edit self, badge: Badge, cost: Size, ration: Ration, now:
   claim if succeeds and (old @by_name).row(badge.name) is some(before) {
     @by_name.row(badge.name)?.allowance == before.allowance.after_spending(cost, ration, now)
   }
+
+  claim if succeeds { @has_charged(old self, badge.name, cost, now) }
 
   painter = @holder_of(badge)
   allowance = painter.allowance.after_spending(cost, ration, now) else fail Refusal.no_paint

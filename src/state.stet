@@ -3,9 +3,10 @@ import server/saved_state
 import server/store
 import ./geometry { Point }
 import ./history { History }
-import ./painters { Painters }
+import ./painters { Name, Painters }
 import ./picture { Picture }
 import ./strikes { Strike, StrikeIndexes }
+import ./tile { Revision }
 
 pub type State {
   pub painters: Painters = Painters(),
@@ -19,8 +20,12 @@ pub State is store.Tables
 pub const database = saved_state.Database<State>.new()
 
 pub State is saved_state.Stored {
-  fn rules(before: State, after: State, edit _tx: saved_state.Tx) {
+  fn rules(before: State, after: State, edit tx: saved_state.Tx) {
     proved require if before.is_consistent() { after.is_consistent() }
+    proved require if before.is_consistent() { after.hands_out_no_paint(before, tx.now) }
+    proved require if before.is_consistent() { after.has_no_free_marks(before, tx.now) }
+    proved require if before.is_consistent() { after.loses_only_struck_marks(before) }
+    proved require if before.is_consistent() { after.keeps_strikes(before) }
   }
 }
 
@@ -36,3 +41,59 @@ pub spec fn State.is_consistent(self) -> Bool {
 }
 
 pub proof fn a_new_canvas_is_consistent() { claim State {}.is_consistent() }
+
+// ## What a change may do
+
+// Whether the change added a stroke of this painter's, and charged them a unit for each pixel.
+pub spec fn State.has_sold_stroke(self, before: State, painter: Name, now: Moment) -> Bool {
+  @picture.revision() > before.picture.revision()
+    and @history.footprint((painter, now, @picture.revision())) is some(points)
+    and @painters.has_charged(before.painters, painter, points.size, now)
+}
+
+// A painter's allowance only changes by paying for a stroke. Nor is a painter ever removed, since
+// enrolling them again would then fill it.
+spec fn State.hands_out_no_paint(self, before: State, now: Moment) -> Bool {
+  every name: Name {
+    if before.painters.allowance_of(name) is some(had) {
+      @painters.allowance_of(name) == some(had) or @has_sold_stroke(before, name, now)
+    }
+  }
+}
+
+// A mark is only added as part of a stroke that its painter pays for.
+spec fn State.has_no_free_marks(self, before: State, now: Moment) -> Bool {
+  every point: Point {
+    every at: Revision {
+      if @history.mark(point, at) is some(mark) and before.history.mark(point, at) != some(mark) {
+        at == @picture.revision()
+          and mark.time == now
+          and @has_sold_stroke(before, mark.painter, now)
+      }
+    }
+  }
+}
+
+// A mark stays as it is, unless a saved strike covers it.
+spec fn State.loses_only_struck_marks(self, before: State) -> Bool {
+  every point: Point {
+    every at: Revision {
+      if before.history.mark(point, at) is some(mark) and @history.mark(point, at) != some(mark) {
+        any id: Text {
+          before.strikes.row(id) is some(strike) and strike.covers(mark, at)
+        }
+      }
+    }
+  }
+}
+
+// A strike is never dropped, and goes on covering the same marks.
+spec fn State.keeps_strikes(self, before: State) -> Bool {
+  every id: Text {
+    if before.strikes.row(id) is some(order) {
+      @strikes.row(id) is some(kept)
+        and kept.target == order.target
+        and kept.last_revision == order.last_revision
+    }
+  }
+}
