@@ -27,7 +27,13 @@ pub fn Picture.new() -> Picture { Picture {} }
 
 pub fn Picture.revision(self) -> Revision { @counters.get(revision_key) else 0 }
 
-pub fn Picture.tile(self, key: TileKey) -> Tile { @tiles.get(key) else Tile() }
+pub spec fn Picture.tile_at(self, key: TileKey) -> Tile { @tiles.row(key) else Tile() }
+
+pub fn Picture.tile(self, key: TileKey) -> Tile {
+  claim result == @tile_at(key)
+
+  @tiles.get(key) else Tile()
+}
 
 // Returns the last revision that changed a pixel in the region.
 pub fn Picture.region_version(self, region: RegionKey) -> Revision {
@@ -41,6 +47,36 @@ pub fn Picture.tiles_changed_since(self, revision: Revision, region: RegionKey) 
 pub spec fn Picture.color_at(self, point: Point) -> Color {
   saved = @tiles.row(point.tile()) else return blank
   saved.colors[point.offset()]
+}
+
+// Whether each tile's changes show in its version, its region's and the picture's.
+pub spec fn Picture.is_valid(self) -> Bool {
+  (every region: RegionKey { @region_version(region) <= @revision() }) and every key: TileKey {
+    @tile_at(key).is_valid() and @tile_at(key).version <= @region_version(key.region())
+  }
+}
+
+// Whether this is `earlier`, apart from changes that are recorded as later than `revision`.
+spec fn Picture.has_changed_after(self, earlier: Picture, revision: Int) -> Bool {
+  every key: TileKey { @tile_at(key).extends(earlier.tile_at(key), revision) }
+}
+
+// Whether this picture has a record of all that has changed since `earlier`.
+pub spec fn Picture.extends(self, earlier: Picture) -> Bool {
+  earlier.revision() <= @revision() and @has_changed_after(earlier, earlier.revision())
+}
+
+// What holds from each change to the next holds over any number of them.
+pub proof fn changes_add_up(first: Picture, second: Picture, third: Picture) {
+  require second.extends(first), third.extends(second)
+  claim third.extends(first)
+}
+
+// However long a viewer has kept a tile, the current one knows all that their copy lacks.
+pub proof fn a_tile_follows_its_old_copies(earlier: Picture, later: Picture, key: TileKey) {
+  require earlier.is_valid(), later.is_valid(), later.extends(earlier)
+  claim later.tile_at(key).follows(earlier.tile_at(key))
+  claim later.tile_at(key).follows(Tile())
 }
 
 pub data Dot { point: Point, color: Color }
@@ -61,6 +97,8 @@ pub fn Picture.show(edit self, dots: [Dot]) -> Revision {
     is_painted(dots, point, (old self).color_at(point), @color_at(point))
   }
 
+  claim @extends(old self) and if (old self).is_valid() { @is_valid() }
+
   revision = @revision() + 1
   @counters.put(revision_key, revision)
   by_tile = dots.group_by(dot => dot.point.tile())
@@ -72,6 +110,9 @@ pub fn Picture.show(edit self, dots: [Dot]) -> Revision {
         @color_at(point) == (old self).color_at(point)
       }
     }
+
+    invariant @revision() == revision and @has_changed_after(old self, revision - 1)
+    invariant if (old self).is_valid() { @is_valid() }
 
     @show_in_tile(key, dots_in_tile, revision)
   }
@@ -85,10 +126,17 @@ fn Picture.show_in_tile(edit self, key: TileKey, dots: [Dot], revision: Revision
     is_painted(dots, point, (old self).color_at(point), @color_at(point))
   }
 
+  claim @revision() == (old self).revision() and @has_changed_after(old self, revision - 1)
+  claim if (old self).is_valid() and 0 < revision and revision == (old self).revision() {
+    @is_valid()
+  }
+
   var edited = @tile(key)
   spec original = edited
   for done, dot in dots {
     invariant edited.version == revision or edited.colors == original.colors
+    invariant edited.extends(original, revision - 1)
+    invariant if original.is_valid() and revision > 0 { edited.is_valid() }
     invariant every point: Point {
       if point.tile() == key {
         is_painted(dots[..done], point, @color_at(point), edited.colors[point.offset()])

@@ -26,12 +26,14 @@ pub State is saved_state.Stored {
     proved require if before.is_consistent() { after.has_no_free_marks(before, tx.now) }
     proved require if before.is_consistent() { after.loses_only_struck_marks(before) }
     proved require if before.is_consistent() { after.keeps_strikes(before) }
+    proved require if before.is_consistent() { after.picture.extends(before.picture) }
   }
 }
 
 // Every pixel shows its latest surviving mark, and no strike has missed a mark.
 pub spec fn State.is_consistent(self) -> Bool {
-  @history.is_valid(@picture.revision())
+  @picture.is_valid()
+    and @history.is_valid(@picture.revision())
     and (every point: Point { @history.is_top_color(point, @picture.color_at(point)) })
     and every id: Text {
       if @strikes.row(id) is some(strike) {

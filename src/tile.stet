@@ -23,7 +23,25 @@ pub type Tile {
 pub Tile is store.Row
 
 pub fn Tile.new() -> Tile {
+  claim result.version == 0 and result.is_valid()
+
   Tile { version: 0, colors: List.filled(tile_area, blank), changed_at: List.filled(tile_area, 0) }
+}
+
+// Whether its version is as late as any change, and a pixel that has never changed is blank.
+pub spec fn Tile.is_valid(self) -> Bool {
+  every offset in 0..tile_area {
+    @changed_at[offset] <= @version and (@changed_at[offset] > 0 or @colors[offset] == blank)
+  }
+}
+
+// Whether this is `earlier`, apart from changes that are recorded as later than `revision`.
+pub spec fn Tile.extends(self, earlier: Tile, revision: Int) -> Bool {
+  earlier.version <= @version and every offset in 0..tile_area {
+    revision < @changed_at[offset]
+      or (@colors[offset] == earlier.colors[offset]
+        and @changed_at[offset] == earlier.changed_at[offset])
+  }
 }
 
 // Whether this tile knows of every pixel in which it differs from an earlier copy.
@@ -43,6 +61,9 @@ pub fn Tile.set(edit self, offset: Offset, color: Color, revision: Revision) {
   claim every earlier: Tile {
     if (old self).follows(earlier) and earlier.version < revision { @follows(earlier) }
   }
+
+  claim if (old self).is_valid() and revision > 0 { @is_valid() }
+  claim @extends(old self, revision - 1) and @version <= revision
 
   if @colors[offset] == color { return }
   @colors[offset] = color
