@@ -56,6 +56,14 @@ pub type Viewport { first: TileKey, last: TileKey }
 
 // Returns none if the rectangle is empty, is too large, or goes past the edge of the canvas.
 pub fn Viewport.of(corner: Point, width: u16, height: u16) -> Viewport? {
+  claim if result is some(viewport) {
+    every point: Point {
+      if corner.x <= point.x < corner.x + width and corner.y <= point.y < corner.y + height {
+        viewport.shows(point.tile())
+      }
+    }
+  }
+
   if not (1 <= width <= max_viewport_size and 1 <= height <= max_viewport_size) { return none }
   far_corner = try Point.of(corner.x + width - 1, corner.y + height - 1)
   Viewport { first: corner.tile(), last: far_corner.tile() }
@@ -66,10 +74,30 @@ pub fn Viewport.shows(self, key: TileKey) -> Bool {
 }
 
 pub fn Viewport.regions(self) -> List<RegionKey> {
+  claim every key: TileKey {
+    if @shows(key) { result.has(key.region()) }
+  }
+
   (first, last) = (@first.region(), @last.region())
   var regions = List<RegionKey>()
-  for row in first.row..=last.row {
-    for column in first.column..=last.column { regions.push(RegionKey { column, row }) }
+  for row in first.row..last.row + 1 {
+    invariant every region: RegionKey {
+      if first.row <= region.row < row and first.column <= region.column <= last.column {
+        regions.has(region)
+      }
+    }
+
+    for column in first.column..last.column + 1 {
+      invariant every region: RegionKey {
+        if first.row <= region.row <= row
+            and first.column <= region.column <= last.column
+            and (region.row < row or region.column < column) {
+          regions.has(region)
+        }
+      }
+
+      regions.push(RegionKey { column, row })
+    }
   }
 
   regions

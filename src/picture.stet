@@ -40,6 +40,19 @@ pub fn Picture.region_version(self, region: RegionKey) -> Revision {
   @region_versions.get(region) else 0
 }
 
+// Whether `keys` has each tile that `tiles_changed_since` has to find. That uses an index on disk,
+// which proofs know nothing about, so they take this as a condition and a test checks it.
+pub spec fn Picture.has_changed_only(
+  self,
+  keys: [TileKey],
+  revision: Revision,
+  region: RegionKey,
+) -> Bool {
+  every key: TileKey {
+    if key.region() == region and @tile_at(key).version > revision { keys.has(key) }
+  }
+}
+
 pub fn Picture.tiles_changed_since(self, revision: Revision, region: RegionKey) -> List<TileKey> {
   @tiles.all_by(it => it.last_change).under(region).after((region, revision)).keys()
 }

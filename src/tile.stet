@@ -83,21 +83,29 @@ const whole_size = tile_area / 2
 
 fn pixels_size(count: Size) -> Int { 8 + 2 * count }
 
-// Whether applying `update` to `held` leaves it with this tile's colors.
-spec fn Tile.is_result_of(self, held: Tile, update: Update?) -> Bool {
+// Whether a client that has `held` applies `update`, and is left with this tile's colors.
+pub spec fn Tile.is_result_of(self, held: Tile, update: Update?) -> Bool {
   match update {
     none => held.colors == @colors
     some(:whole(colors)) => colors == @colors
-    some(:pixels(_, pixels)) => {
-      pixels.all(pixel => pixel.color == @colors[pixel.offset]) and every offset in 0..tile_area {
-        held.colors[offset] == @colors[offset] or pixels.any(pixel => pixel.offset == offset)
-      }
+    some(:pixels(base, pixels)) => {
+      base <= held.version
+        and pixels.all(pixel => pixel.color == @colors[pixel.offset])
+        and every offset in 0..tile_area {
+          held.colors[offset] == @colors[offset] or pixels.any(pixel => pixel.offset == offset)
+        }
     }
   }
 }
 
-spec fn Tile.has_no_change_between(self, after: Revision, through: Revision) -> Bool {
-  every offset in 0..tile_area { not (after < @changed_at[offset] <= through) }
+// Whether `held` is a copy of this tile that has all of its changes up to `known`.
+pub spec fn Tile.was_copied(self, held: Tile, known: Int) -> Bool {
+  @follows(held)
+    and every offset in 0..tile_area { not (held.version < @changed_at[offset] <= known) }
+}
+
+pub spec fn Tile.is_up_to_date_in(self, held: Tile) -> Bool {
+  held.colors == @colors and @was_copied(held, @version)
 }
 
 // Returns the smaller update for a viewer who has this tile as it was at `known`, or none if they
@@ -105,10 +113,18 @@ spec fn Tile.has_no_change_between(self, after: Revision, through: Revision) -> 
 pub fn Tile.update_since(self, known: Revision) -> Update? {
   // However old a viewer's copy is, the update brings it fully up to date.
   claim every held: Tile {
-    if @follows(held) and @has_no_change_between(held.version, known) {
+    if @was_copied(held, known) { @is_result_of(held, result) }
+  }
+
+  // A viewer may have dropped that copy by the time that the update arrives. `base` is high enough
+  // that whatever copy they apply it to is brought fully up to date too.
+  claim every held: Tile {
+    if @follows(held) and result is some(:pixels(base, _)) and base <= held.version {
       @is_result_of(held, result)
     }
   }
+
+  claim (result is none) == (known == @version)
 
   // It's the changed pixels or the whole tile, whichever is smaller.
   spec changed_count = @changed_at.count(revision => revision > known)
@@ -125,6 +141,9 @@ pub fn Tile.update_since(self, known: Revision) -> Update? {
 
   var base: Revision = 0, pixels = List<Pixel>()
   for offset in 0..tile_area {
+    invariant every at in 0..offset { @changed_at[at] > known or @changed_at[at] <= base }
+    invariant base == 0 or any at in 0..offset { @changed_at[at] == base }
+
     if @changed_at[offset] > known {
       pixels.push(Pixel { offset, color: @colors[offset] })
     } else {
