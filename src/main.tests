@@ -11,15 +11,15 @@ import ./scenes {
 with scenarios
 
 // Starts the server, signs a moderator in on the connection "mod", and runs `scenario`. Painters
-// have 100 units of paint, and get one back each hour.
-fn with_server(scenario: fn()) {
+// have `paint` units of paint, and get one back each hour.
+fn with_server(paint: Int = 100, scenario: fn()) {
   scenarios.run(
     main,
     settings: [
       "--listen",
       "127.0.0.1:8090",
       "--paint",
-      "100",
+      "{paint}",
       "--refill",
       "1h",
       "MODERATORS=mod:{moderator_token}",
@@ -208,6 +208,98 @@ test "panning back sends just what changed meanwhile" {
     expect messages is [:pixels(_, _, [(1, 3)]), :ok]
     _ = screen.apply(messages)
     expect [screen.color_at(0, 0), screen.color_at(40, 40), screen.color_at(1, 0)] == [1, 2, 3]
+  })
+}
+
+test "a viewer who drops a tile while its update is on the way gets all of it on panning back" {
+  with_server(() => {
+    join(["ann"])
+    connect("viewer")
+    _ = send("ann", client.dot(1, 0, 0))
+    var screen = look("viewer", corner)
+
+    // The viewer hasn't read this dot's update when they pan away.
+    _ = send("ann", client.dot(2, 1, 0))
+    screen.drop_tiles_outside(far_away)
+    messages = send("viewer", client.watch(far_away))
+    expect messages is [:pixels(_, _, [(1, 2)]), :ok]
+    _ = screen.apply(messages)
+
+    expect screen.apply(send("viewer", client.watch(corner, screen.held()))) == [:ok]
+    expect [screen.color_at(0, 0), screen.color_at(1, 0)] == [1, 2]
+  })
+}
+
+test "a viewer who pans while others paint and strike ends up with the picture" {
+  with_server(() => {
+    join(["ann", "vandal"])
+    connect("viewer")
+    _ = send("ann", client.line(1, 30, 0, 33, 0))
+    _ = send("vandal", client.line(9, 29, 0, 32, 0))
+    var screen = look("viewer", corner)
+
+    there_and_back = client.watch(far_away) + client.watch(corner, screen.held())
+    (messages, _, _) = simulate(
+      only: [],
+      () => tasks.all(
+        () => send("viewer", there_and_back),
+        () => send("ann", client.dot(2, 32, 0) + client.dot(3, 34, 0)),
+        () => send("mod", client.strike_everything("vandal")),
+      ),
+    )
+    expect screen.apply(messages + receive("viewer")) == [:ok, :ok]
+    expect List.filled_by(6, i => screen.color_at(29 + i, 0)) == [0, 1, 1, 2, 1, 3]
+  })
+}
+
+const strip = Rectangle { x: 0, y: 0, width: 2048, height: 32 }
+
+// Has others paint and strike in `strip`, while "viewer" reads nothing. Ann's lines in color 1 are
+// more than its connection can hold. After those, color 9 comes and goes, and color 2 stays.
+fn paint_past_a_stalled_viewer() {
+  join(["ann", "vandal"])
+  connect("viewer")
+  _ = look("viewer", strip)
+  for y in 0..14 {
+    expect send("ann", client.line(1, 0, y, 2047, y)) is [:drawn(2048, _)]
+  }
+
+  var screen = look("mod", strip)
+  expect send("vandal", client.line(9, 2000, 0, 2000, 19)) is [:drawn(20, _)]
+  _ = screen.apply(receive("mod"))
+  expect screen.count(9) == 20  // Other viewers aren't held up.
+  expect send("ann", client.dot(2, 2000, 5)) is [:drawn(1, _)]
+  expect screen.apply(send("mod", client.strike_everything("vandal"))) == [:struck(20)]
+}
+
+fn shows_what_was_left(screen: Screen) -> Bool {
+  (screen.count(1), screen.count(9), screen.color_at(2000, 5)) == (14 * 2048 - 1, 0, 2)
+}
+
+test "a viewer who stops reading holds nobody up, and then skips ahead" {
+  set_time_limit(120s)
+  with_server(paint: 30_000, () => {
+    paint_past_a_stalled_viewer()
+    var screen = Screen()
+    for message in receive("viewer") {
+      expect screen.apply([message]) == [] and screen.color_at(2000, 0) != 9
+    }
+
+    expect shows_what_was_left(screen)
+  })
+}
+
+test "a viewer who stops reading for good is dropped, and their tiles serve a new connection" {
+  set_time_limit(120s)
+  with_server(paint: 30_000, () => {
+    paint_past_a_stalled_viewer()
+    wait(2m)
+    var screen = Screen()
+    expect screen.apply(send_last("viewer", [])) == [] and not shows_what_was_left(screen)
+
+    connect("viewer again")
+    expect screen.apply(send("viewer again", client.watch(strip, screen.held()))) == [:ok]
+    expect shows_what_was_left(screen)
   })
 }
 

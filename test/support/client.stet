@@ -170,6 +170,18 @@ pub fn Screen.held(self) -> List<TileVersion> {
   @tiles.map((key, kept) => TileVersion { column: key.0, row: key.1, version: kept.version })
 }
 
+pub fn Rectangle.touches(self, column: Int, row: Int) -> Bool {
+  @x / 32 <= column <= (@x + @width - 1) / 32 and @y / 32 <= row <= (@y + @height - 1) / 32
+}
+
+pub fn Screen.drop_tiles_outside(edit self, area: Rectangle) {
+  @tiles.retain((key, _) => area.touches(key.0, key.1))
+}
+
+pub fn Screen.colors(self, column: Int, row: Int) -> List<u8> {
+  (@tiles.get((column, row)) else KeptTile {}).colors
+}
+
 pub fn Screen.color_at(self, x: Int, y: Int) -> u8 {
   kept = @tiles.get((x / 32, y / 32)) else return 0
   kept.colors[y % 32 * 32 + x % 32]
