@@ -11,10 +11,19 @@ import server/jobs
 import server/listener
 import server/saved_state
 import server/saved_state_disk
+import ./drawing
+import ./history { History }
+import ./painters { Painters }
 import ./paint { Allowance, Amount, Interval, Ration }
 import ./state { database }
 import ./strikes
 import ./talk
+
+// Nothing gets round the checks of a caller's role, which are proved of `Session.respond`.
+claim never uses drawing.draw except [talk.Session.respond]
+claim never uses strikes.begin except [talk.Session.respond]
+claim never uses Painters.enroll except [talk.Session.respond]
+claim never uses History.latest_marks except [talk.Session.respond]
 
 data Options is cli.Cli {
   listen: net.Address,    // where clients connect

@@ -38,6 +38,8 @@ pub fn Painters.new() -> Painters { Painters {} }
 // its token, so a badge is checked again at each use.
 pub type Badge { pub readonly name: Name, token_hash: TokenHash }
 
+pub spec fn Badge.is_for(self, token: Str) -> Bool { @token_hash == sha256.sha256(token) }
+
 pub fn new_token() -> Text { codec.hex(Random.bytes(token_random_bytes)) }
 
 // Adds a painter, or replaces the token of one who is already enrolled and leaves their paint
@@ -46,6 +48,11 @@ pub fn Painters.enroll(edit self, name: Name, token: Str, ration: Ration, now: M
   claim @by_name.differs_only_at(old @by_name, name)
   claim @allowance_of(name) == ((old self).allowance_of(name) else Allowance.full(ration, now))
 
+  // The painter's earlier tokens stop working.
+  claim every badge: Badge {
+    if badge.name == name { @honors(badge) == badge.is_for(token) }
+  }
+
   allowance = @by_name.get(name)?.allowance else Allowance.full(ration, now)
   @by_name.put(name, Painter { token_hash: sha256.sha256(token), allowance })
 }
@@ -53,6 +60,8 @@ pub fn Painters.enroll(edit self, name: Name, token: Str, ration: Ration, now: M
 pub fn Painters.has(self, name: Name) -> Bool { @by_name.has(name) }
 
 pub fn Painters.sign_in(self, token: Str) -> Badge? {
+  claim if result is some(badge) { badge.is_for(token) and @honors(badge) }
+
   token_hash = sha256.sha256(token)
   (name, _) = try @by_name.find(it => it.token_hash, token_hash)
   Badge { name, token_hash }

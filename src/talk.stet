@@ -10,8 +10,9 @@ import server/rules
 import server/store
 import ./drawing { Stroke }
 import ./geometry { Point }
+import ./history { History }
 import ./paint { Ration }
-import ./painters { Badge, Name }
+import ./painters { Badge, Name, Painters }
 import ./protocol { Reply, Request }
 import ./refusal { Refusal }
 import ./state { database }
@@ -126,6 +127,24 @@ fn Session.respond(
   setup: Setup,
   request: Request,
 ) -> Reply {
+  // Only a moderator can strike, make a token or read a pixel's marks, or is sent the answers.
+  spec is_moderator = old @role is :moderator(_)
+  claim before strikes.begin(_, _, _, _, _) { is_moderator }
+  claim before Painters.enroll(_, _, _, _, _) { is_moderator }
+  claim before History.latest_marks(_, _, _) { is_moderator }
+  claim if succeeds and result is :struck(_) | :enrolled(_) | :marks(_) { is_moderator }
+
+  // What's drawn or struck is what was asked for, and a caller only draws under their own badge.
+  claim before strikes.begin(_, _, _, target, _) { request == :strike(target) }
+  claim before drawing.draw(_, badge, stroke, _, _) {
+    old @role == :painter(badge) and request == :draw(stroke)
+  }
+
+  // A role only comes from signing in.
+  claim @role == old @role
+    or (request is :sign_in(token)
+      and any role_of(given, _, _) returned role { given == token and role == @role })
+
   match request {
     :sign_in(token) => {
       @role = role_of(token, connection.socket, setup.moderators)
@@ -159,6 +178,13 @@ fn Session.moderator(self) -> Moderator {
 }
 
 fn role_of(token: Str, socket: net.Conn, moderators: config.Tokens) -> Role {
+  claim if succeeds and result is :painter(badge) { badge.is_for(token) }
+  claim if succeeds and result is :moderator(_) {
+    any auth_throttle.verify_token_text(_, given, _) returned outcome {
+      given == token and outcome is :valid(_)
+    }
+  }
+
   if database.state().painters.sign_in(token) is some(badge) { return :painter(badge) }
   match auth_throttle.verify_token_text(socket, token, moderators) {
     :valid(name) => :moderator(Moderator { name })
