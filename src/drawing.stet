@@ -1,5 +1,5 @@
 // Paints a stroke, which changes the painter's paint, the picture and its history together.
-import ./geometry { Point }
+import ./geometry { Point, TileKey }
 import ./history { Mark }
 import ./paint { Amount, Ration }
 import ./painters { Badge }
@@ -46,6 +46,13 @@ pub fn draw(
         state.picture.color_at(point)
           == if covered.has(point) { stroke.color } else { (old state).picture.color_at(point) }
       }
+  }
+
+  // Its tiles record the pixels that changed, and nothing else about it.
+  claim if succeeds {
+    state.picture.revision() == next and every key: TileKey {
+      state.picture.tile_at(key).records_just((old state).picture.tile_at(key), next)
+    }
   }
 
   // It takes the painter's current token, a shape that's within its limit, and enough paint. With

@@ -38,6 +38,12 @@ pub fn Point.neighbors(self) -> List<Point> {
   [(@x - 1, @y), (@x + 1, @y), (@x, @y - 1), (@x, @y + 1)].filter_map(((x, y)) => Point.of(x, y))
 }
 
+pub spec fn TileKey.point_at(self, offset: Offset) -> Point {
+  claim result.tile() == self and result.offset() == offset
+
+  Point { x: @column * tile_size + offset % tile_size, y: @row * tile_size + offset / tile_size }
+}
+
 pub fn TileKey.region(self) -> RegionKey {
   RegionKey { column: @column / tiles_across_region, row: @row / tiles_across_region }
 }

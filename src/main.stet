@@ -15,6 +15,7 @@ import ./drawing
 import ./history { History }
 import ./painters { Painters }
 import ./paint { Allowance, Amount, Interval, Ration }
+import ./secrets
 import ./state { database }
 import ./strikes
 import ./talk

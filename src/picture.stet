@@ -1,6 +1,6 @@
 // What the canvas shows now. Only tiles that have been painted on are saved.
 import server/store
-import ./geometry { Point, RegionKey, TileKey }
+import ./geometry { Point, RegionKey, tile_area, TileKey }
 import ./tile { blank, Color, Revision, Tile }
 
 const revision_key = "revision"
@@ -103,6 +103,10 @@ spec fn is_painted(dots: [Dot], point: Point, before: Color, after: Color) -> Bo
   }
 }
 
+spec fn have_one_color(dots: [Dot]) -> Bool {
+  every dot in dots { dot.color == dots[0].color }
+}
+
 // Shows the dots as one new revision, and returns it.
 pub fn Picture.show(edit self, dots: [Dot]) -> Revision {
   claim result == @revision() and result == (old self).revision() + 1
@@ -111,6 +115,10 @@ pub fn Picture.show(edit self, dots: [Dot]) -> Revision {
   }
 
   claim @extends(old self) and if (old self).is_valid() { @is_valid() }
+
+  claim every key: TileKey {
+    if have_one_color(dots) { @tile_at(key).records_just((old self).tile_at(key), result) }
+  }
 
   revision = @revision() + 1
   @counters.put(revision_key, revision)
@@ -126,6 +134,16 @@ pub fn Picture.show(edit self, dots: [Dot]) -> Revision {
 
     invariant @revision() == revision and @has_changed_after(old self, revision - 1)
     invariant if (old self).is_valid() { @is_valid() }
+
+    invariant every other: TileKey {
+      if by_tile.has(other) and not _rest.has(other) {
+        if have_one_color(dots) {
+          @tile_at(other).records_just((old self).tile_at(other), revision)
+        }
+      } else {
+        @tile_at(other) == (old self).tile_at(other)
+      }
+    }
 
     @show_in_tile(key, dots_in_tile, revision)
   }
@@ -144,10 +162,21 @@ fn Picture.show_in_tile(edit self, key: TileKey, dots: [Dot], revision: Revision
     @is_valid()
   }
 
+  claim every other: TileKey { other == key or @tile_at(other) == (old self).tile_at(other) }
+  claim if have_one_color(dots) {
+    @tile_at(key).records_just((old self).tile_at(key), revision)
+  }
+
   var edited = @tile(key)
   spec original = edited
   for done, dot in dots {
     invariant edited.version == revision or edited.colors == original.colors
+    invariant if have_one_color(dots) {
+      edited.records_just(original, revision) and every offset in 0..tile_area {
+        edited.colors[offset] == original.colors[offset] or edited.colors[offset] == dots[0].color
+      }
+    }
+
     invariant edited.extends(original, revision - 1)
     invariant if original.is_valid() and revision > 0 { edited.is_valid() }
     invariant every point: Point {

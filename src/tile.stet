@@ -44,6 +44,19 @@ pub spec fn Tile.extends(self, earlier: Tile, revision: Int) -> Bool {
   }
 }
 
+// Whether this is `earlier` in other colors, with a record of just the pixels that differ.
+pub spec fn Tile.records_just(self, earlier: Tile, revision: Revision) -> Bool {
+  @version == (if @colors == earlier.colors { earlier.version } else { revision })
+    and every offset in 0..tile_area {
+      @changed_at[offset]
+        == if @colors[offset] == earlier.colors[offset] {
+          earlier.changed_at[offset]
+        } else {
+          revision
+        }
+    }
+}
+
 // Whether this tile knows of every pixel in which it differs from an earlier copy.
 pub spec fn Tile.follows(self, earlier: Tile) -> Bool {
   earlier.version <= @version and every offset in 0..tile_area {
