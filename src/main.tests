@@ -516,10 +516,10 @@ fn seen_by_outsiders(world: Str, under: Str, over: Str) -> List<Message> {
     client.strike_everything("ann"),
     client.enroll("ann"),
     client.check_paint(),
+    client.fill(4, 0, 0, 1),  // The refusals come first, while the others' marks are on top.
+    client.line(4, 0, 0, 200, 0),
     client.dot(4, 3, 0),
     client.fill(4, 0, 0, 6),
-    client.fill(4, 0, 0, 1),
-    client.line(4, 0, 0, 200, 0),
     client.watch(corner),
   ])
 
