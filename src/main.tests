@@ -336,6 +336,23 @@ test "a held tile that this canvas never had is replaced" {
   })
 }
 
+test "a held tile has to be on the canvas, and a refused pan leaves the view as it was" {
+  with_server(() => {
+    join(["ann"])
+    _ = look("mod", corner)
+    for held in [
+      TileVersion { column: 2048, row: 0, version: 0 },
+      TileVersion { column: 0, row: 2048, version: 0 },
+      TileVersion { column: 0, row: 0, version: u64.max_value() },
+    ] {
+      expect send("mod", client.watch(far_away, [held])) == [:refused("out_of_range")]
+    }
+
+    _ = send("ann", client.dot(1, 0, 0))
+    expect receive("mod") is [:pixels(_, _, [(0, 1)])]
+  })
+}
+
 test "a rectangle has to be on the canvas, and not empty or too large" {
   with_server(() => {
     for area in [
@@ -493,6 +510,33 @@ test "whatever fails, a strike that has begun is finished" {
       expect left == 0 or (left == 65 and replies is not [:struck(_)])
     },
   )
+}
+
+test "a strike goes on after its moderator leaves or the server is shut down" {
+  set_time_limit(120s)
+  with_server(paint: 4096, () => {
+    join(["vandal"])
+    for y in 0..3 {
+      expect send("vandal", client.line(9, 0, y, 1023, y)) is [:drawn(..)]
+    }
+
+    // Each line takes a batch, and each batch waits for the disk.
+    set_disk_fault(:slow(1s))
+    expect send("mod", client.strike_everything("vandal")) == []
+    if each(true, false) {
+      close("mod")
+      set_disk_fault(:ok)
+    } else {
+      send_sigterm()
+      expect send_last("mod", []) == []
+      set_disk_fault(:ok)
+      start([])
+    }
+
+    wait(1m)
+    connect("viewer")
+    expect look("viewer", strip).count(9) == 0
+  })
 }
 
 // ## Secrets

@@ -100,6 +100,11 @@ fn follow_until_request(edit connection: Connection, edit view: View) {
 
 // Each region is read afresh, so that a slow viewer doesn't keep an old state in memory.
 fn send_updates(edit connection: Connection, edit view: View) {
+  // A region that can't be read or sent is never passed over.
+  claim if succeeds {
+    store.read_state never failed and Connection.send never failed
+  }
+
   for region in view.stale_regions(database.state().picture) {
     catch_up = store.read_state(
       database.state(),
@@ -236,6 +241,11 @@ fn begin_strike(moderator: Moderator, target: Target) -> Text {
 
 // Returns how many marks the strike removed. The moderator's own view is kept current meanwhile.
 fn Session.wait_for_strike(edit self, edit connection: Connection, id: Str) -> Int {
+  // The moderator isn't answered until the strike is finished.
+  claim if succeeds {
+    last strikes.outcome(_, asked) returned some(count) and asked == id and count == result
+  }
+
   loop {
     if strikes.outcome(database.state(), id) is some(marks_removed) { return marks_removed }
     if edit @view is some(view) { send_updates(edit connection, edit view) }
