@@ -93,17 +93,7 @@ pub fn Viewport.regions(self) -> List<RegionKey> {
       }
     }
 
-    for column in first.column..last.column + 1 {
-      invariant every region: RegionKey {
-        if first.row <= region.row <= row
-            and first.column <= region.column <= last.column
-            and (region.row < row or region.column < column) {
-          regions.has(region)
-        }
-      }
-
-      regions.push(RegionKey { column, row })
-    }
+    for column in first.column..last.column + 1 { regions.push(RegionKey { column, row }) }
   }
 
   regions

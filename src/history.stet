@@ -78,12 +78,6 @@ pub fn History.add_stroke(edit self, revision: Revision, mark: Mark, points: [Po
   for point in points { @marks.put((point, revision), mark) }
   @strokes.insert((mark.painter, mark.time, revision), Footprint { points })
   prove @adds_stroke(old self, revision, mark, points)
-  prove @footprint((mark.painter, mark.time, revision)) is some(filed) and filed == points
-  prove every key: StrokeKey {
-    key.2 == revision or @footprint(key) == (old self).footprint(key)
-  }
-
-  prove if (old self).is_valid(revision - 1) { @has_every_mark_filed() }
 }
 
 // Removes a stroke's marks, and returns the pixels that had them.

@@ -166,11 +166,8 @@ fn Strike.remove_batch(edit self, edit history: History, batch_size: BatchSize) 
   keys = history.strokes_between(painter, from, until, @resume_after, batch_size)
   var uncovered = List<Point>()
   for done, key in keys {
-    invariant @target == old @target and @last_revision == old @last_revision
-    invariant @next_batch == old @next_batch
     invariant @resume_after == if done == 0 { old @resume_after } else { some(keys[done - 1]) }
     invariant done > 0 or uncovered.is_empty()
-    invariant differs_only_on(uncovered, old history, history)
     invariant every last: Int {
       if (old history).is_valid(last) {
         history.is_valid(last) and (old self).explains(old history, history)

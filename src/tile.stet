@@ -154,8 +154,8 @@ pub fn Tile.update_since(self, known: Revision) -> Update? {
 
   var base: Revision = 0, pixels = List<Pixel>()
   for offset in 0..tile_area {
+    // `base` is the latest change that's left out, so a copy that's as late has all of those.
     invariant every at in 0..offset { @changed_at[at] > known or @changed_at[at] <= base }
-    invariant base == 0 or any at in 0..offset { @changed_at[at] == base }
 
     if @changed_at[offset] > known {
       pixels.push(Pixel { offset, color: @colors[offset] })

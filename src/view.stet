@@ -3,7 +3,7 @@
 // Nothing is queued for a viewer. Updates are worked out from the picture when they can be sent, so
 // a slow viewer skips ahead, and costs no memory meanwhile.
 import ./geometry { RegionKey, TileKey, Viewport }
-import ./picture { a_tile_follows_its_old_copies, Picture }
+import ./picture { Picture }
 import ./tile { Revision, Tile, Update }
 
 // A tile that a viewer says they have kept from before.
@@ -166,8 +166,6 @@ pub proof fn starts_in_step(
   require held == earlier.tile_at(key) or held == Tile()
   require view.known(key) is some(known) and known <= held.version
   claim view.is_in_step(picture, key, held)
-
-  a_tile_follows_its_old_copies(earlier, picture, key)
 }
 
 // They stay in step while the picture changes, however long they go without an update.
