@@ -39,21 +39,43 @@ print(struct.unpack(">xQ", struck))                      # (10,): the marks remo
 
 ## What's proved
 
-These take the store library's word for what its tables do.
+The proofs take the store library's word for what its tables do. They start from a request that has been parsed, and stop before a reply or an update is turned into bytes. They cover calls that return, and don't rule out a panic. What they say of saved data is true of a new canvas and is kept by every change, but nothing checks it of a data folder as the server runs.
 
-- Every pixel shows its latest surviving mark, or is blank if it has none. That's true of a new canvas, and every saved change keeps it true.
-- A strike removes no other painter's mark, and never changes a pixel whose latest mark is someone else's.
-- A refused stroke changes nothing: not a pixel, not the history, and not anyone's paint.
-- A stroke never costs more paint than its painter has, and they lose just its cost. No timing of strokes refills an allowance faster than the ration.
-- A tile's update brings any earlier copy of that tile fully up to date, and is the smaller of its changed pixels and the whole tile.
+**Every saved change,** including any kind that's added later (src/state.stet):
+- Every pixel shows its latest surviving mark, or is blank if it has none.
+- A mark is only added as part of a stroke that its painter pays for, at one unit a pixel.
+- Nothing but paying for a stroke changes a painter's allowance, and no painter is removed. So a new token or a strike hands out no paint.
+- A mark is only removed if a saved strike covers it, and a saved strike is never dropped or altered to cover other marks.
+- The tiles keep a record of every pixel that changes.
+
+**Strokes:**
+- A line covers the nearest pixel at each step, and a fill covers just the area that's joined to its start.
+- A stroke is applied whole. Each of its pixels, and no other, takes its color, gets its painter's mark and costs one unit. A refused stroke changes nothing.
+- A stroke is accepted just when its painter's token is current, its shape is within its limit, and they have the paint. Saving it can still fail.
+- Each charge uses the server's ration, and no timing of strokes refills an allowance faster than that.
+
+**Strikes:**
+- A strike removes only its painter's marks, from its span, that were made before it began. So it never changes a pixel whose latest mark is someone else's.
+- Each batch finishes the strike or gets past another stroke. By the time that the moderator is sent STRUCK, none of those marks is left.
+
+**Viewers,** if they list their tiles truthfully:
+- An update brings the viewer's copy of a tile fully up to date, however old it is, and is the smaller of the changed pixels and the whole tile.
+- An update's `base` is low enough for that copy. It's also high enough that any other earlier copy, or a dropped one, either ignores the update or is brought fully up to date.
+- Catching up sends an update for every tile in view that needs one, provided that the index of changed tiles misses none. That index is only tested.
+- These are proved of each step: starting a view, finding its stale regions, catching one up and recording that. That a connection takes the steps in order is only tested.
+
+**Roles and secrets:**
+- Only a connection that's signed in as a moderator can strike, enroll or inspect. A role only comes from a token: one with the painter's saved hash, or one that the library accepts as a moderator's.
+- The answer to CHECK_PAINT or a stroke, even a refusal, is the same whatever the history and whatever another painter's token is.
+- A stroke leaves each tile the same whoever draws it, and updates are made from the picture alone. This says nothing of timing, or of what a strike shows (NOTES.md).
 
 ## What's only tested
 
-- Which pixels a line or a fill covers, and that all of them are painted, at one unit each.
-- That a strike removes all of its painter's marks in the span, and none of theirs outside it.
-- Finding the tiles that a viewer needs as they watch and pan, and the bytes on the wire, including an update's `base`. Random runs compare these, and the two points above, with a plain model.
-- Who may do what, that a new token gives no new paint, and callers who act at the same time.
-- That confirmed work survives crashes, power failures and a bad disk, and that an interrupted strike is finished.
+- The bytes on the wire, the count in STRUCK, and the list that INSPECT gives.
+- That the index finds the changed tiles, and that a connection sends its updates promptly and before each reply. Random runs compare strokes, strikes and viewers with a plain model, and have a viewer pan and drop tiles while updates are on their way. Other tests have one stop reading while others paint and strike.
+- That nothing else tells an outsider a secret. One scene is played with different painters and tokens, and a visitor and a painter have to be sent the same. Another looks for tokens in the log and on the disk.
+- Callers who act at the same time.
+- That confirmed work survives crashes, power failures and a bad disk, and that a strike's batches are run to the end, even after an interruption.
 
 test/run.stet sends the largest requests to the built server. It serves on one core. When we measured it, the largest fill took 20 ms and the largest view 50 ms. A strike of a million marks took 25 s and about 100 MB, and other painters waited about 50 ms a stroke meanwhile.
 
@@ -65,3 +87,4 @@ test/run.stet sends the largest requests to the built server. It serves on one c
 | drawing, strikes, view | Painting, striking and watching, with no waits |
 | state, painters, picture, history | The saved tables. Tiles and marks are on disk |
 | geometry, shapes, paint, tile | Places, lines and fills, allowances, and one tile |
+| secrets | Proofs that replies keep the secrets. It never runs |

@@ -13,9 +13,9 @@ import server/saved_state
 import server/saved_state_disk
 import ./drawing
 import ./history { History }
-import ./painters { Painters }
 import ./paint { Allowance, Amount, Interval, Ration }
-import ./secrets
+import ./painters { Painters }
+import ./secrets  // so that its claims are proved
 import ./state { database }
 import ./strikes
 import ./talk

@@ -114,8 +114,8 @@ pub fn Picture.show(edit self, dots: [Dot]) -> Revision {
     is_painted(dots, point, (old self).color_at(point), @color_at(point))
   }
 
+  // No change is hidden from viewers, and a stroke's record has just the pixels that it changed.
   claim @extends(old self) and if (old self).is_valid() { @is_valid() }
-
   claim every key: TileKey {
     if have_one_color(dots) { @tile_at(key).records_just((old self).tile_at(key), result) }
   }

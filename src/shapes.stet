@@ -11,7 +11,8 @@ pub type FillLimit = Int where 1 <= it <= max_stroke_pixels
 
 pub type Shape = dot(Point) | line(from: Point, to: Point) | fill(start: Point, limit: FillLimit)
 
-// Whether `points` has each pixel of the shape once, and no other, and is within its limit.
+// Whether `points` has each pixel of the shape once, and no other, and is within its limit. The
+// claims take a line's limit from PROTOCOL.md, so that a slip in the code's constant would show.
 pub spec fn Shape.covers(self, picture: Picture, points: [Point]) -> Bool {
   points.all_distinct(point => point) and match self {
     :dot(point) => points == [point]

@@ -30,7 +30,8 @@ pub State is saved_state.Stored {
   }
 }
 
-// Every pixel shows its latest surviving mark, and no strike has missed a mark.
+// Every pixel shows its latest surviving mark, the tiles' versions agree, and no strike has missed
+// a mark.
 pub spec fn State.is_consistent(self) -> Bool {
   @picture.is_valid()
     and @history.is_valid(@picture.revision())
@@ -47,7 +48,7 @@ pub proof fn a_new_canvas_is_consistent() { claim State {}.is_consistent() }
 // ## What a change may do
 
 // Whether the change added a stroke of this painter's, and charged them a unit for each pixel.
-pub spec fn State.has_sold_stroke(self, before: State, painter: Name, now: Moment) -> Bool {
+spec fn State.has_sold_stroke(self, before: State, painter: Name, now: Moment) -> Bool {
   @picture.revision() > before.picture.revision()
     and @history.footprint((painter, now, @picture.revision())) is some(points)
     and @painters.has_charged(before.painters, painter, points.size, now)

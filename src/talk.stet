@@ -145,6 +145,11 @@ fn Session.respond(
     old @role == :painter(badge) and request == :draw(stroke)
   }
 
+  // STRUCK is only sent after waiting for the strike that was begun.
+  claim if succeeds and result is :struck(_) {
+    any begin_strike(_, _) returned id { Session.wait_for_strike(id: id) returned _ }
+  }
+
   // A role only comes from signing in.
   claim @role == old @role
     or (request is :sign_in(token)
