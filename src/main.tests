@@ -2,8 +2,8 @@
 import codec
 import tasks
 import server/scenarios {
-  checkpoint, close, count_writes_containing, move_clock, power_loss, send_sigterm, set_disk_fault,
-  start, wait,
+  checkpoint, close, count_writes_containing, main_host, move_clock, power_loss, send_sigterm,
+  set_disk_fault, start, wait,
 }
 import /test/support/client { Message, Rectangle, Screen, TileVersion }
 import ./scenes {
@@ -536,6 +536,25 @@ test "a strike goes on after its moderator leaves or the server is shut down" {
     wait(1m)
     connect("viewer")
     expect look("viewer", strip).count(9) == 0
+  })
+}
+
+// Leaves the store only its reserve, which the connection "vandal" finds too little for a stroke.
+fn fill_disk() {
+  main_host().edit_disk(disk => { disk.free_bytes = 0 })
+  expect send("vandal", client.line(9, 0, 31, 1023, 31)) == [:refused("try_later")]
+  wait(10s)
+}
+
+test "a vandal can be locked out and struck on a full disk" {
+  with_server(paint: 4096, () => {
+    join(["vandal"])
+    _ = send("vandal", client.line(9, 0, 0, 39, 0))
+    fill_disk()
+    _ = enroll("vandal")
+    expect send("mod", client.strike_everything("vandal")) == [:struck(40)]
+    expect send("mod", client.strike_everything("vandal")) == [:struck(0)]
+    expect look("mod", corner).count(9) == 0
   })
 }
 
