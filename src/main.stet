@@ -36,7 +36,10 @@ fn carry_out_strikes() {
   jobs.when_due(
     database,
     state => state.strikes.times(it => it.next_batch),
-    (state, _, id) => strikes.run_batch(edit state, id),
+    (state, tx, id) => {
+      strikes.run_batch(edit state, id)
+      tx.allow_when_full()  // The store only lets removals through, and a batch may have none.
+    },
   )
 }
 
