@@ -512,17 +512,25 @@ test "whatever fails, a strike that has begun is finished" {
   )
 }
 
+// Each row takes a strike one batch.
+fn vandalize_three_rows() {
+  join(["vandal"])
+  for y in 0..3 {
+    expect send("vandal", client.line(9, 0, y, 1023, y)) is [:drawn(..)]
+  }
+}
+
+// Leaves a strike under way, with each batch waiting for the disk.
+fn begin_slow_strike() {
+  set_disk_fault(:slow(1s))
+  expect send("mod", client.strike_everything("vandal")) == []
+}
+
 test "a strike goes on after its moderator leaves or the server is shut down" {
   set_time_limit(120s)
   with_server(paint: 4096, () => {
-    join(["vandal"])
-    for y in 0..3 {
-      expect send("vandal", client.line(9, 0, y, 1023, y)) is [:drawn(..)]
-    }
-
-    // Each line takes a batch, and each batch waits for the disk.
-    set_disk_fault(:slow(1s))
-    expect send("mod", client.strike_everything("vandal")) == []
+    vandalize_three_rows()
+    begin_slow_strike()
     if each(true, false) {
       close("mod")
       set_disk_fault(:ok)
@@ -536,6 +544,19 @@ test "a strike goes on after its moderator leaves or the server is shut down" {
     wait(1m)
     connect("viewer")
     expect look("viewer", strip).count(9) == 0
+  })
+}
+
+test "a strike goes on when the clock is set back" {
+  set_time_limit(120s)
+  with_server(paint: 4096, () => {
+    vandalize_three_rows()
+    begin_slow_strike()
+    move_clock(-1h)
+    set_disk_fault(:ok)
+    wait(5s)
+    expect look("vandal", strip).count(9) == 0
+    expect receive("mod") == [:struck(3072)]
   })
 }
 
