@@ -547,12 +547,16 @@ test "a strike goes on after its moderator leaves or the server is shut down" {
   })
 }
 
-test "a strike goes on when the clock is set back" {
+// The store's time stands still through a step back of under a minute, and follows a larger one.
+test "a strike never waits for the clock, however it's set before or during the strike" {
   set_time_limit(120s)
+  step = each(-50s, -1h, 1h)
+  (earlier, meanwhile) = each((step, 0s), (0s, step), (-step, step))
   with_server(paint: 4096, () => {
     vandalize_three_rows()
+    move_clock(earlier)
     begin_slow_strike()
-    move_clock(-1h)
+    move_clock(meanwhile)
     set_disk_fault(:ok)
     wait(5s)
     expect look("vandal", strip).count(9) == 0
