@@ -20,6 +20,6 @@
 - A strike gives no paint back, and doesn't ban. To lock a vandal out, enroll their name again and keep the new token.
 - Marks that others made stay as they are, even where a struck line was what bounded their fill.
 - A pixel that changed and then changed back still counts as changed, in an update and in its size.
-- If the server's clock is set back, a painter's paint doesn't refill until it reaches the time of their last stroke again. A strike that's under way pauses in the same way.
+- If the server's clock is set back, a painter's paint doesn't refill until it reaches the time of their last stroke again. A strike doesn't wait for the clock.
 - A client that reads none of what it's being sent for a minute is disconnected.
 - History is kept until it's struck, so the data folder keeps growing, by roughly 100 bytes a mark.

@@ -84,6 +84,7 @@ test/run.stet sends the largest requests to the built server. It serves on one c
 | In src/ | Job |
 |-|-|
 | main, talk, protocol, refusal | Startup, connections and bytes |
+| striker | Runs the strikes' batches in the background |
 | drawing, strikes, view | Painting, striking and watching, with no waits |
 | state, painters, picture, history | The saved tables. Tiles and marks are on disk |
 | geometry, shapes, paint, tile | Places, lines and fills, allowances, and one tile |

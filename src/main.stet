@@ -7,7 +7,6 @@ import net
 import system
 import tasks
 import server/config
-import server/jobs
 import server/listener
 import server/saved_state
 import server/saved_state_disk
@@ -17,6 +16,7 @@ import ./paint { Allowance, Amount, Interval, Ration }
 import ./painters { Painters }
 import ./secrets  // so that its claims are proved
 import ./state { database }
+import ./striker
 import ./strikes
 import ./talk
 
@@ -32,17 +32,6 @@ data Options is cli.Cli {
   refill: Interval = 1s,  // how long one pixel's paint takes to come back
 }
 
-fn carry_out_strikes() {
-  jobs.when_due(
-    database,
-    state => state.strikes.times(it => it.next_batch),
-    (state, tx, id) => {
-      strikes.run_batch(edit state, id)
-      tx.allow_when_full()  // The store only lets removals through, and a batch may have none.
-    },
-  )
-}
-
 fn serve(address: net.Address, setup: talk.Setup) {
   // Paint always refills at the ration that the server was started with.
   claim before Allowance.after_spending(_, _, ration, _) { ration == setup.ration }
@@ -54,7 +43,7 @@ fn serve(address: net.Address, setup: talk.Setup) {
     port => Console.line("listening on {address.line_with_port(port)}"),
     connection => talk.handle_connection(edit connection, setup),
     talk.send_goodbye,
-    background: carry_out_strikes,
+    background: striker.carry_out_strikes,
   )
   if not has_listened { tasks.quit(1) }
 }

@@ -2,8 +2,8 @@
 import codec
 import tasks
 import server/scenarios {
-  checkpoint, close, count_writes_containing, main_host, move_clock, power_loss, send_sigterm,
-  set_disk_fault, start, wait,
+  becomes_true, checkpoint, close, count_writes_containing, main_host, move_clock, power_loss,
+  send_sigterm, set_disk_fault, start, wait,
 }
 import /test/support/client { Message, Rectangle, Screen, TileVersion }
 import ./scenes {
@@ -544,6 +544,22 @@ test "a strike goes on after its moderator leaves or the server is shut down" {
     wait(1m)
     connect("viewer")
     expect look("viewer", strip).count(9) == 0
+  })
+}
+
+test "a small strike doesn't wait for the end of a large one" {
+  set_time_limit(120s)
+  with_server(paint: 8192, () => {
+    join(["ann", "vandal"])
+    connect_as("other mod", moderator_token)
+    _ = send("ann", client.dot(1, 0, 9))
+    for y in 0..8 { _ = send("vandal", client.line(9, 0, y, 1023, y)) }
+    begin_slow_strike()
+
+    expect send("other mod", client.strike_everything("ann")) == []
+    expect becomes_true(1m, () => receive("other mod") == [:struck(1)])
+    expect look("other mod", strip).count(9) > 0
+    set_disk_fault(:ok)
   })
 }
 

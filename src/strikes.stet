@@ -25,8 +25,10 @@ pub data Strike {
   last_revision: Revision,  // Later strokes are spared, even if the span reaches into the future.
   resume_after: StrokeKey? = none,
   marks_removed: Int = 0,
-  next_batch: Moment?,  // none once the strike is finished
+  under_way_since: Moment?,  // none once the strike is finished
 }
+
+pub Strike is store.Row { under_way_since as "next_batch" }
 
 // Whether a mark that was painted at `revision` is one that this strike is to remove.
 pub spec fn Strike.covers(self, mark: Mark, revision: Revision) -> Bool {
@@ -37,7 +39,7 @@ pub spec fn Strike.covers(self, mark: Mark, revision: Revision) -> Bool {
 
 // Whether the batches that are still to come won't look at a stroke.
 spec fn Strike.has_passed(self, key: StrokeKey) -> Bool {
-  @next_batch is none or (@resume_after is some(last) and not (last < key))
+  @under_way_since is none or (@resume_after is some(last) and not (last < key))
 }
 
 // Whether it has left behind none of the marks that it covers.
@@ -55,16 +57,18 @@ pub spec fn Strike.has_missed_nothing(self, history: History) -> Bool {
 spec fn Strike.is_ahead_of(self, before: Strike, history: History) -> Bool {
   @target == before.target
     and @last_revision == before.last_revision
-    and (@next_batch is none
+    and (@under_way_since is none
       or (@resume_after is some(key)
         and history.footprint(key) is not none
         and not before.has_passed(key)))
 }
 
-pub data StrikeIndexes { next_batch: store.Due }
+pub data StrikeIndexes { under_way_since: store.Index<Moment> }
 
 pub StrikeIndexes is store.Indexes<Text, Strike> {
-  fn add_keys(edit self, _id: Text, strike: Strike) { @next_batch.add(strike.next_batch) }
+  fn add_keys(edit self, _id: Text, strike: Strike) {
+    if strike.under_way_since is some(time) { @under_way_since.add(time) }
+  }
 }
 
 pub fn begin(edit state: State, id: Str, moderator: Str, target: Target, now: Moment) {
@@ -76,7 +80,12 @@ pub fn begin(edit state: State, id: Str, moderator: Str, target: Target, now: Mo
     and order.last_revision == state.picture.revision()
 
   last_revision = state.picture.revision()
-  state.strikes.insert(id, Strike { moderator, target, last_revision, next_batch: now })
+  state.strikes.insert(id, Strike { moderator, target, last_revision, under_way_since: now })
+}
+
+// Returns the ids of the strikes that are under way.
+pub fn unfinished(state: State) -> List<Text> {
+  state.strikes.all_by(it => it.under_way_since).keys()
 }
 
 // Returns how many marks a strike removed, or none if it isn't finished.
@@ -91,7 +100,7 @@ pub fn outcome(state: State, id: Str) -> Int? {
   }
 
   strike = find(state, id)
-  if strike.next_batch is none { strike.marks_removed } else { none }
+  if strike.under_way_since is none { strike.marks_removed } else { none }
 }
 
 fn find(state: State, id: Str) -> Strike {
@@ -187,7 +196,7 @@ fn Strike.remove_batch(edit self, edit history: History, batch_size: BatchSize) 
   }
 
   @marks_removed += uncovered.size
-  @next_batch = if keys.is_empty() { none } else { @next_batch.map(time => time + 1ms) }
+  if keys.is_empty() { @under_way_since = none }
   uncovered
 }
 
