@@ -82,3 +82,16 @@ test "what's painted while a strike is under way stays" {
   expect state.finish("id") == 3
   expect state.top_row(4) == [0, 0, 1, 8]
 }
+
+test "a vandal who goes on painting can't keep a strike from finishing" {
+  var state = State {}
+  state.dot("vandal", 0, 9, second: 1)
+  begin(edit state, "id", "mod", Target { painter: "vandal", from: at(0), until: at(99) }, at(1))
+  for second in 2..20 {
+    for x in 1..4 { state.dot("vandal", x, 8, second) }
+    if outcome(state, "id") is none { run_batch(edit state, "id", batch_size: 2) }
+  }
+
+  expect outcome(state, "id") == 1
+  expect state.top_row(4) == [0, 8, 8, 8]
+}
