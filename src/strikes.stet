@@ -53,13 +53,15 @@ pub spec fn Strike.has_missed_nothing(self, history: History) -> Bool {
   }
 }
 
-// Whether a batch has finished it, or taken it past another of the strokes in `history`.
+// Whether a batch has finished it, or taken it past another of the strokes in `history` that were
+// made before it began. Nobody can add to those, so nobody can keep it from finishing.
 spec fn Strike.is_ahead_of(self, before: Strike, history: History) -> Bool {
   @target == before.target
     and @last_revision == before.last_revision
     and (@under_way_since is none
       or (@resume_after is some(key)
         and history.footprint(key) is not none
+        and key.2 <= @last_revision
         and not before.has_passed(key)))
 }
 
