@@ -56,7 +56,7 @@ The proofs take the store library's word for what its tables do. They start from
 
 **Strikes:**
 - A strike removes only its painter's marks, from its span, that were made before it began. So it never changes a pixel whose latest mark is someone else's.
-- Each batch finishes the strike or gets past another stroke. By the time that the moderator is sent STRUCK, none of those marks is left.
+- Each batch finishes the strike or deals with another of the strokes that it covers, so a vandal can't keep it going by painting more. By the time that the moderator is sent STRUCK, none of those marks is left.
 
 **Viewers,** if they list their tiles truthfully:
 - An update brings the viewer's copy of a tile fully up to date, however old it is, and is the smaller of the changed pixels and the whole tile.

@@ -115,17 +115,19 @@ pub spec fn is_between(
   key.0 == painter and from <= key.1 <= until and if after is some(last) { last < key }
 }
 
-// Returns up to `count` of a painter's strokes that follow `after`, with the oldest first.
+// Returns up to `count` of a painter's strokes that follow `after`, with the oldest first. It
+// passes over any that are later than `last_revision`.
 pub fn History.strokes_between(
   self,
   painter: Name,
   from: Moment,
   until: Moment,
   after: StrokeKey?,
+  last_revision: Revision,
   count: Size,
 ) -> List<StrokeKey> {
   claim every key in result { key.0 == painter and from <= key.1 <= until }
-  claim every key in result { @footprint(key) is not none }
+  claim every key in result { @footprint(key) is not none and key.2 <= last_revision }
   claim every j in 0..result.size {
     every i in 0..j { result[i] < result[j] }
   }
@@ -140,6 +142,7 @@ pub fn History.strokes_between(
     if is_own_cursor
         and count > 0
         and @footprint(key) is not none
+        and key.2 <= last_revision
         and is_between(key, painter, from, until, after) {
       result.has(key) or (result.size > 0 and every listed in result { listed < key })
     }
@@ -164,7 +167,27 @@ pub fn History.strokes_between(
     if after is some(last) { key_bounds_keys(last, key) }
   }
 
-  left.limit(count).keys()
+  spec rows = left.plan.rows
+  var keys = List<StrokeKey>()
+  for row in left {
+    invariant every listed in keys { rows.get(listed) is not none and listed.2 <= last_revision }
+    invariant every j in 0..keys.size {
+      every i in 0..j { keys[i] < keys[j] }
+    }
+
+    invariant every key: StrokeKey {
+      if _rest.rows_left().get(key) is not none {
+        rows.get(key) is not none and every listed in keys { listed < key }
+      } else {
+        rows.get(key) is none or key.2 > last_revision or keys.has(key)
+      }
+    }
+
+    if keys.size == count { break }
+    if row.key().2 <= last_revision { keys.push(row.key()) }
+  }
+
+  keys
 }
 
 // The store describes a walk's bounds by `follows` and `covers`. These lemmas turn those into

@@ -174,7 +174,7 @@ fn Strike.remove_batch(edit self, edit history: History, batch_size: BatchSize) 
   }
 
   Target { painter, from, until } = @target
-  keys = history.strokes_between(painter, from, until, @resume_after, batch_size)
+  keys = history.strokes_between(painter, from, until, @resume_after, @last_revision, batch_size)
   var uncovered = List<Point>()
   for done, key in keys {
     invariant @resume_after == if done == 0 { old @resume_after } else { some(keys[done - 1]) }
@@ -192,8 +192,7 @@ fn Strike.remove_batch(edit self, edit history: History, batch_size: BatchSize) 
     }
 
     if uncovered.size >= batch_size { break }
-    (_, _, revision) = key
-    if revision <= @last_revision { uncovered.append(history.remove_stroke(key)) }
+    uncovered.append(history.remove_stroke(key))
     @resume_after = key
   }
 

@@ -95,3 +95,12 @@ test "a vandal who goes on painting can't keep a strike from finishing" {
   expect outcome(state, "id") == 1
   expect state.top_row(4) == [0, 8, 8, 8]
 }
+
+test "a strike finds its marks behind later ones that have an earlier time" {
+  var state = State {}
+  state.dot("vandal", 0, 9, second: 9)
+  begin(edit state, "id", "mod", Target { painter: "vandal", from: at(0), until: at(9) }, at(9))
+  for x in 1..4 { state.dot("vandal", x, 8, second: 1) }
+  expect state.finish("id") == 1
+  expect state.top_row(4) == [0, 8, 8, 8]
+}
