@@ -168,11 +168,17 @@ test "only a painter can draw, and only a moderator can see who did" {
   })
 }
 
-test "a replaced token can't draw on a connection that was already open" {
+test "a replaced token stops working on a connection that was already open" {
   with_server(() => {
     join(["ann"])
     _ = enroll("ann")
-    expect send_last("ann", client.dot(1, 0, 0)) == [:refused("bad_token")]
+    request = each(
+      client.dot(1, 0, 0),
+      client.check_paint(),
+      client.fill(1, 0, 0, 4096),  // This and the next are too large.
+      client.line(1, 0, 0, 9000, 0),
+    )
+    expect send_last("ann", request) == [:refused("bad_token")]
     expect marks_at(0, 0) == []
   })
 }
