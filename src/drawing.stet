@@ -55,9 +55,10 @@ pub fn draw(
     }
   }
 
-  // It takes the painter's current token, a shape that's within its limit, and enough paint. With
-  // those, it's never refused.
-  claim if succeeds { (old state).painters.honors(badge) }
+  // A replaced token is refused as that, whatever the stroke, since that ends its connection.
+  claim if not (old state).painters.honors(badge) { fails :bad_token }
+
+  // With a current token, a shape that's within its limit, and enough paint, it's never refused.
   claim every covered: List<Point> {
     if (old state).painters.honors(badge)
         and stroke.shape.covers((old state).picture, covered)

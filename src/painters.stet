@@ -81,6 +81,12 @@ fn Painters.holder_of(self, badge: Badge) -> Painter {
 }
 
 pub fn Painters.available_paint(self, badge: Badge, ration: Ration, now: Moment) -> Amount {
+  claim if @honors(badge) {
+    succeeds and result == @paint_of(badge.name, ration, now)
+  } else {
+    fails :bad_token
+  }
+
   @holder_of(badge).allowance.available(ration, now)
 }
 
