@@ -52,6 +52,7 @@ The proofs take the store library's word for what its tables do. They start from
 - A line covers the nearest pixel at each step, and a fill covers just the area that's joined to its start.
 - A stroke is applied whole. Each of its pixels, and no other, takes its color, gets its painter's mark and costs one unit. A refused stroke changes nothing.
 - A stroke is accepted just when its painter's token is current, its shape is within its limit, and they have the paint. Saving it can still fail.
+- With a replaced token, every stroke and CHECK_PAINT is refused as `bad_token`.
 - Each charge uses the server's ration, and no timing of strokes refills an allowance faster than that.
 
 **Strikes:**

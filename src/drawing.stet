@@ -67,6 +67,7 @@ pub fn draw(
     }
   }
 
+  state.painters.check_badge(badge)
   Stroke { shape, color } = stroke
   points = shape.points(state.picture)
   prove every covered: List<Point> {

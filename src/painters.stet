@@ -80,6 +80,9 @@ fn Painters.holder_of(self, badge: Badge) -> Painter {
   fail Refusal.bad_token
 }
 
+// Fails if the badge's token has been replaced.
+pub fn Painters.check_badge(self, badge: Badge) { _ = @holder_of(badge) }
+
 pub fn Painters.available_paint(self, badge: Badge, ration: Ration, now: Moment) -> Amount {
   claim if @honors(badge) {
     succeeds and result == @paint_of(badge.name, ration, now)
