@@ -1,3 +1,4 @@
+import ./paint { Interval }
 import ./tile { Pixel, Tile, Update }
 
 test "any body is either read as a request or refused" (fields: List<u8>) {
@@ -19,4 +20,10 @@ test "the update that a tile chooses is the one with the smaller frame" {
     smallest = min(size_on_wire(:pixels(0, pixels)), size_on_wire(:whole(painted.colors)))
     expect painted.update_since(0).map(size_on_wire) == smallest
   }
+}
+
+test "HELLO gives the exact refill interval, for any that the server accepts" {
+  refill_interval = Interval.of(each(1ms, 1900us, 1.5s, 4_294_967_295ms)) else return
+  hello = Reply.hello(Ration { capacity: 1, refill_interval }, 0).frame()
+  expect hello.be32(7) is some(ms) and Duration.from_ms(ms) == refill_interval
 }
