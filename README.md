@@ -8,7 +8,7 @@ A TCP server for one shared picture, 65,536 pixels each way, in 16 colors. Anyon
     export TOKEN=$(python3 -c 'import secrets; print(secrets.token_hex(16))')
     MODERATORS=mod:$TOKEN tmp/main --listen 127.0.0.1:7000 &
 
-`MODERATORS` is a list of `name:token`, with commas between. The picture is saved in the folder that `DATA` names, or else in data/. A painter holds up to `--paint 4096` pixels' worth of paint, and gets one back every `--refill 1s`. The server doesn't encrypt, so on a public network put a TLS proxy in front of it.
+`MODERATORS` is a list of `name:token`, with commas between. The picture is saved in the folder that `DATA` names, or else in data/. A painter holds up to `--paint 4096` pixels' worth of paint, and gets one back every `--refill 1s`, which has to be a whole number of milliseconds. The server doesn't encrypt, so on a public network put a TLS proxy in front of it.
 
 This Python script enrolls a painter, draws a line and strikes it:
 

@@ -3,7 +3,7 @@ must not panic
 
 // The protocol sends an amount as a u32, and likewise an interval's milliseconds.
 pub type Amount = Int where 0 <= it <= 0xffff_ffff
-pub type Interval = Duration where 1ms <= it <= 4_294_967_295ms
+pub type Interval = Duration where 1ms <= it <= 4_294_967_295ms and it.micros() % 1000 == 0
 
 // A painter gets one unit in each `refill_interval`, until they have `capacity`.
 pub data Ration { capacity: Amount, refill_interval: Interval }

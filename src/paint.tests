@@ -26,3 +26,8 @@ test "a clock that goes back and then forward gives no paint" {
 test "a lowered capacity applies to paint that was saved before" {
   expect Allowance { units: 50, as_of: noon }.after_spending(11, ten_units, noon) is none
 }
+
+test "an interval is a whole number of milliseconds" {
+  expect Interval.of(1900us) is none
+  expect Interval.of(each(1ms, 1.5s, 4_294_967_295ms)) is not none
+}
