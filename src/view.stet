@@ -110,6 +110,13 @@ pub fn View.catch_up(self, picture: Picture, region: RegionKey) -> CatchUp {
     }
   }
 
+  // It's the update that the tile chooses for their copy, which is the smaller kind.
+  claim every sent in result.updates {
+    if sent.key.region() == region and @known(sent.key) is some(known) {
+      picture.tile_at(sent.key).update_since(known) == some(sent.update)
+    }
+  }
+
   // Every tile in view gets one, unless it's up to date already.
   claim every key: TileKey {
     every held: Tile {
