@@ -76,9 +76,9 @@ The proofs take the store library's word for what its tables do. They start from
 - That the index finds the changed tiles, and that a connection sends its updates promptly and before each reply. Random runs compare strokes, strikes and viewers with a plain model, and have a viewer pan and drop tiles while updates are on their way. Other tests have one stop reading while others paint and strike.
 - That nothing else tells an outsider a secret. One scene is played with different painters and tokens, and a visitor and a painter have to be sent the same. Another looks for tokens in the log and on the disk.
 - Callers who act at the same time.
-- That confirmed work survives crashes, power failures and a bad disk, and that a strike's batches are run to the end, even after an interruption.
+- That confirmed work survives crashes, power failures and a bad disk, and that a strike's batches are run to the end, even after an interruption, on a full disk or with the clock set back.
 
-test/run.stet sends the largest requests to the built server. It serves on one core. When we measured it, the largest fill took 20 ms and the largest view 50 ms. A strike of a million marks took 25 s and about 100 MB, and other painters waited about 50 ms a stroke meanwhile.
+test/run.stet sends the largest requests to the built server. It serves on one core. When we measured it, the largest fill took 20 ms and the largest view 50 ms. A strike of a million marks took 25 to 60 s and about 100 MB, and other painters waited 50 to 400 ms a stroke meanwhile.
 
 ## The code
 
