@@ -499,6 +499,7 @@ test "two strikes and a painter at once remove each mark once, and keep the pain
 }
 
 test "whatever fails, a strike that has begun is finished" {
+  set_time_limit(120s)
   scenarios.run(
     main,
     settings: ["--listen", "127.0.0.1:8090", "MODERATORS=mod:{moderator_token}"],
