@@ -10,6 +10,8 @@ A TCP server for one shared picture, 65,536 pixels each way, in 16 colors. Anyon
 
 `MODERATORS` is a list of `name:token`, with commas between. The picture is saved in the folder that `DATA` names, or else in data/. A painter holds up to `--paint 4096` pixels' worth of paint, and gets one back every `--refill 1s`, which has to be a whole number of milliseconds. The server doesn't encrypt, so on a public network put a TLS proxy in front of it.
 
+**Keep the server's clock right.** Paint doesn't recover early when a fast clock is put right, so someone who painted while it was a year ahead gets no more for a year.
+
 This Python script enrolls a painter, draws a line and strikes it:
 
 ```python
