@@ -32,14 +32,14 @@ data Options is cli.Cli {
   refill: Interval = 1s,  // how long one pixel's paint takes to come back
 }
 
-fn serve(address: net.Address, setup: talk.Setup) {
+fn serve(address: net.Address, listening: listener.Options, setup: talk.Setup) {
   // Paint always refills at the ration that the server was started with.
   claim before Allowance.after_spending(_, _, ration, _) { ration == setup.ration }
 
   has_listened = listener.serve(
     address.host,
     address.port,
-    talk.options,
+    listening,
     port => Console.line("listening on {address.line_with_port(port)}"),
     connection => talk.handle_connection(edit connection, setup),
     talk.send_goodbye,
@@ -48,11 +48,11 @@ fn serve(address: net.Address, setup: talk.Setup) {
   if not has_listened { tasks.quit(1) }
 }
 
-// The exit code is 2 for a bad setting, 3 if the data is in use, 4 if it's damaged, and 1 for any
-// other failure.
-fn main() {
+// With no `max_connections`, the server has room for as many as its memory and open files allow.
+pub fn run(max_connections: Int?) {
   system.private_file_modes()  // so that this machine's other users can't read what it saves
   options = cli.read<Options>("canvas")
+  listening = listener.Options { ..talk.options, max_connections }
   setup = talk.Setup {
     moderators: config.tokens_from_env("MODERATORS"),
     ration: Ration { capacity: options.paint, refill_interval: options.refill },
@@ -60,6 +60,10 @@ fn main() {
   }
 
   with saved_state.Store = saved_state_disk.open(database) {
-    database.upkeep().run(() => serve(options.listen, setup))
+    database.upkeep().run(() => serve(options.listen, listening, setup))
   }
 }
+
+// The exit code is 2 for a bad setting, 3 if the data is in use, 4 if it's damaged, and 1 for any
+// other failure.
+fn main() { run(max_connections: none) }

@@ -4,47 +4,14 @@ import exec
 import net
 import settings
 import tasks
-import ./support/client { Message, Rectangle, Screen }
+import ./support/caller { Caller }
+import ./support/client { Rectangle }
 
 const moderator_token: Literal = "the-moderators-long-token"
 
 // It's out of line with the tiles, so that it touches as many as it can.
 const largest_view = Rectangle { x: 31, y: 31, width: 2048, height: 2048 }
 const tiles_across_view = 65
-
-type Caller { socket: net.Conn, input: List<u8> = [], screen: Screen = Screen() }
-
-fn Caller.new(port: net.Port, first_request: [u8]) -> Caller {
-  var caller = Caller { socket: net.connect("127.0.0.1", port) }
-  replies = caller.ask_all([copy client.greeting[..], first_request])
-  check(replies is [:hello(..), :ok], "a caller is let in")
-  caller
-}
-
-// Waits for more input, applies its updates, and returns its replies.
-fn Caller.receive(edit self) -> List<Message> {
-  @input.extend(@socket.next() else panic("the server closed a connection"))
-  @screen.apply(client.take_messages(edit @input))
-}
-
-fn Caller.replies(edit self, count: Size) -> List<Message> {
-  var replies = List<Message>()
-  while replies.size < count { replies.append(@receive()) }
-  replies
-}
-
-fn Caller.ask_all(edit self, requests: [List<u8>]) -> List<Message> {
-  @socket.add(requests.join([]))
-  @replies(requests.size)
-}
-
-fn Caller.ask(edit self, request: List<u8>) -> Message { @ask_all([request])[0] }
-
-fn Caller.draw(edit self, requests: [List<u8>], pixels_in_each: Int) {
-  for reply in @ask_all(requests) {
-    check(reply is :drawn(cost, _) and cost == pixels_in_each, "a stroke is drawn whole")
-  }
-}
 
 fn new_painter(port: net.Port, name: Str) -> Caller {
   var moderator = Caller(port, client.sign_in(moderator_token))

@@ -1,0 +1,64 @@
+// These tests crowd the real server, on a simulated network, disk and clock.
+import server/scenarios { port, wait }
+import /test/support/caller { Caller }
+import /test/support/client
+import ./main
+import ./scenes { moderator_token, send_last }
+
+with scenarios
+
+data Tokens { ann: Text, bob: Text }
+
+// Runs `scenario` on a fresh server with room for that many connections, where ann and bob are
+// enrolled and nobody is connected.
+fn with_room(room: Int, scenario: fn(Tokens)) {
+  scenarios.run(
+    () => {
+      main.run(max_connections: room) catch _ { return 1 }
+      0
+    },
+    settings: [
+      "--listen",
+      "127.0.0.1:{port}",
+      "--refill",
+      "1h",
+      "MODERATORS=mod:{moderator_token}",
+    ],
+    () => scenario(Tokens { ann: enroll("ann"), bob: enroll("bob") }),
+  )
+}
+
+fn signed_in(token: Str) -> Caller { Caller(port, client.sign_in(token)) }
+
+// Has a moderator connect, enroll a painter and leave. Returns the painter's token.
+fn enroll(name: Str) -> Text {
+  var moderator = signed_in(moderator_token)
+  :enrolled(token) = moderator.ask(client.enroll(name)) else panic("the painter wasn't enrolled")
+  leave(moderator, :hang_up)
+  token
+}
+
+type Ending = hang_up | reset | half_a_frame | malformed_frame | wrong_token
+
+// Ends a connection, and gives the server time to notice.
+fn leave(take caller: Caller, ending: Ending) {
+  match ending {
+    :hang_up => {}
+    :reset => Net.reset_on_close(caller.socket)
+    :half_a_frame => caller.socket.add([0, 9, 3])
+    :malformed_frame => expect caller.ask(client.frame([0x7f])) == :refused("malformed")
+    :wrong_token => expect caller.ask(client.sign_in("wrong")) == :refused("bad_token")
+  }
+
+  Net.close(caller.socket)
+  wait(50ms)
+}
+
+test "a full server turns a caller away until someone leaves" {
+  with_room(4, _ => {
+    var callers = List.filled_by(4, _ => signed_in(moderator_token))
+    expect send_last("fifth", client.greeting) == [:refused("try_later")]
+    leave(callers.remove(0), each(Ending.all))
+    _ = signed_in(moderator_token)
+  })
+}
