@@ -1,11 +1,14 @@
 // These tests crowd the real server, on a simulated network, disk and clock.
 import server/scenarios { port, wait }
 import /test/support/caller { Caller }
-import /test/support/client
+import /test/support/client { Message, Rectangle }
 import ./main
 import ./scenes { moderator_token, send_last }
 
 with scenarios
+
+const corner = Rectangle { x: 0, y: 0, width: 64, height: 64 }
+const try_later: Message = :refused("try_later")
 
 data Tokens { ann: Text, bob: Text }
 
@@ -60,5 +63,36 @@ test "a full server turns a caller away until someone leaves" {
     expect send_last("fifth", client.greeting) == [:refused("try_later")]
     leave(callers.remove(0), each(Ending.all))
     _ = signed_in(moderator_token)
+  })
+}
+
+// ## Onlookers
+
+fn onlookers(count: Size) -> List<Caller> {
+  List.filled_by(count, _ => Caller(port, client.watch(corner)))
+}
+
+test "onlookers leave room for a painter to draw and a moderator to strike" {
+  with_room(40, tokens => {
+    var audience = onlookers(30)
+    wait(each(0s, 1h))
+
+    var ann = Caller.greet(port)
+    expect ann.ask(client.watch(corner)) == try_later
+    expect ann.ask(client.sign_in(tokens.ann)) == :ok
+    expect ann.ask(client.watch(corner)) == :ok
+    expect ann.ask(client.dot(5, 1, 2)) is :drawn(1, _)
+    for edit onlooker in audience {
+      expect onlooker.receive() == []
+      expect onlooker.screen.color_at(1, 2) == 5
+    }
+
+    var moderator = signed_in(moderator_token)
+    expect moderator.ask(client.watch(corner)) == :ok
+    expect moderator.ask(client.strike_everything("ann")) == :struck(1)
+    for edit onlooker in audience {
+      expect onlooker.receive() == []
+      expect onlooker.screen.color_at(1, 2) == 0
+    }
   })
 }
