@@ -1,4 +1,5 @@
 // These tests crowd the real server, on a simulated network, disk and clock.
+import tasks
 import server/scenarios { port, wait }
 import /test/support/caller { Caller }
 import /test/support/client { Message, Rectangle }
@@ -93,6 +94,93 @@ test "onlookers leave room for a painter to draw and a moderator to strike" {
     for edit onlooker in audience {
       expect onlooker.receive() == []
       expect onlooker.screen.color_at(1, 2) == 0
+    }
+  })
+}
+
+// ## Random crowds, against a plain model that's written from PROTOCOL.md
+
+type Room = Int where 1 <= it <= 20
+type Few = Int where 0 <= it <= 10
+type Wish = watch | sign_in_as_ann | sign_in_as_bob | sign_in_as_moderator
+
+type Step =
+  | ask(wish: Wish, present: Few, newcomers: Few)  // They all ask at the same moment.
+  | leave(which: Few, ending: Ending)
+
+type Steps = List<Step> where it.size <= 12
+
+data Standing { token: Text? = none, is_watching: Bool = false }
+type Guest { caller: Caller, standing: Standing = Standing {} }
+type Crowd { room: Room, tokens: Tokens, guests: List<Guest> = [] }
+
+fn is_allowed(standings: [Standing], room: Room) -> Bool {
+  4 * standings.count(each => each.is_watching and each.token is none) <= 3 * room
+}
+
+fn Tokens.needed_for(self, wish: Wish) -> Text? {
+  match wish {
+    :watch => none
+    :sign_in_as_ann => @ann
+    :sign_in_as_bob => @bob
+    :sign_in_as_moderator => moderator_token
+  }
+}
+
+// A caller signs in with a token, or else watches.
+fn Standing.after(self, token: Text?) -> Standing {
+  Standing { token: token else @token, is_watching: @is_watching or token is none }
+}
+
+fn Crowd.ask(edit self, wish: Wish, present: Size, newcomers: Size) {
+  first = max(@guests.size - present, 0)
+  for _ in 0..min(newcomers, @room - @guests.size) {
+    @guests.push(Guest { caller: Caller.greet(port) })
+  }
+
+  token = @tokens.needed_for(wish)
+  request = if token is some(text) { client.sign_in(text) } else { client.watch(corner) }
+  tasks.each(edit @guests[first..], (_, guest) => {
+    reply = guest.caller.ask(request)
+    if reply == :ok {
+      guest.standing = guest.standing.after(token)
+    } else {
+      expect reply == try_later
+    }
+
+    expect reply == :ok or guest.standing != guest.standing.after(token)
+  })
+
+  // No limit is exceeded, and one would have been if any of the refusals had been an OK.
+  expect is_allowed(@guests.map(guest => guest.standing), @room)
+  for i in first..@guests.size {
+    var standings = @guests.map(guest => guest.standing)
+    standings[i] = standings[i].after(token)
+    expect standings[i] == @guests[i].standing or not is_allowed(standings, @room)
+  }
+}
+
+fn Crowd.take_step(edit self, step: Step) {
+  match step {
+    :ask(wish, present, newcomers) => @ask(wish, present, newcomers)
+    :leave(which, ending) => if not @guests.is_empty() {
+      leave(@guests.remove(which % @guests.size).caller, ending)
+    }
+  }
+}
+
+test "a caller is refused just when they would exceed a limit, and no place is lost" (
+  room: Room,
+  steps: Steps,
+) {
+  set_time_limit(120s)
+  with_room(room, tokens => {
+    var crowd = Crowd { room, tokens }
+    for step in steps { crowd.take_step(step) }
+    for wish in Wish.all {
+      crowd.guests.clear()
+      wait(50ms)
+      crowd.ask(wish, 0, room)
     }
   })
 }
