@@ -12,6 +12,9 @@
 6. Only a moderator can strike, and nobody paints under a name without its token.
 7. What the server has confirmed survives a crash.
 8. Tokens are secret, and only a moderator may learn who painted a pixel.
+9. However many onlookers there are, and however long they stay, they leave room for a moderator to sign in and strike.
+10. Onlookers never hold more than three quarters of the connections, even if they ask at the same moment.
+11. A place is never lost: once callers have gone, as many can come again.
 
 ## Other rules
 - Anyone may watch, but only a moderator enrolls a painter, since a new name is a new allowance.

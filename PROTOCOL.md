@@ -6,6 +6,10 @@ Numbers are unsigned and big-endian. A `text` is a `u8` size and then that many 
 
 Each request gets one reply, in order, and a client needn't wait for it before sending the next. A connection that's silent for five minutes is closed, unless it's watching.
 
+## Limits on connections
+
+An *onlooker* is a connection that's watching and isn't signed in. Onlookers may hold three quarters of the connections that the server has room for, rounded down. A WATCH that would make one too many is refused as `try_later`, and its connection stays open, so that it can sign in. Someone who's already watching can always pan, and a signed-in caller can always watch. An onlooker's place is freed when it signs in, or its connection ends.
+
 ## The canvas
 
 The canvas is 65,536 pixels each way. A `point` is `x: u16, y: u16`, from the top left. A `color` is a `u8` from this palette, and a pixel with no marks has color 0.
@@ -61,7 +65,7 @@ The canvas is 65,536 pixels each way. A `point` is `x: u16, y: u16`, from the to
 | 2 | bad_token | The token is wrong, or has been replaced. The server closes the connection. |
 | 3 | forbidden | The connection isn't signed in with the role that the request needs. |
 | 4 | out_of_range | A field has a value that isn't allowed. |
-| 5 | try_later | The server is full, or its disk is failing. |
+| 5 | try_later | The server is full, a limit on connections has been reached, or the disk is failing. |
 | 6 | unconfirmed | Saving failed, and the request was either done whole or not at all. |
 | 7 | no_paint | The stroke needs more paint than the painter has. |
 | 8 | too_large | The line or the fill has more pixels than its limit. |

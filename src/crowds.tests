@@ -98,6 +98,40 @@ test "onlookers leave room for a painter to draw and a moderator to strike" {
   })
 }
 
+// Has each caller send the request at the same moment, and counts the OKs and the try_laters.
+fn ask_at_once(edit callers: [Caller], request: List<u8>) -> (Int, Int) {
+  for caller in callers { caller.socket.add(request) }
+  var replies = List<Message>()
+  for edit caller in callers { replies.append(caller.replies(1)) }
+  (replies.count(reply => reply == :ok), replies.count(reply => reply == try_later))
+}
+
+fn newcomers(count: Size) -> List<Caller> { List.filled_by(count, _ => Caller.greet(port)) }
+
+test "an onlooker can pan, and their place is freed when they sign in or leave" {
+  with_room(40, tokens => {
+    var audience = onlookers(30)
+    expect audience[0].ask(client.watch(Rectangle { ..corner, x: 500 })) == :ok
+    expect audience[1].ask(client.sign_in(tokens.bob)) == :ok
+    leave(audience.remove(2), each(Ending.all))
+
+    var three = newcomers(3)
+    expect ask_at_once(edit three, client.watch(corner)) == (2, 1)
+  })
+}
+
+test "a refused WATCH is sent no tiles, then or later" {
+  with_room(7, tokens => {
+    _audience = onlookers(5)
+    var ann = signed_in(tokens.ann), latecomer = Caller.greet(port)
+    ann.draw([client.dot(5, 0, 0)], 1)
+    expect latecomer.ask(client.watch(corner)) == try_later
+    ann.draw([client.dot(5, 1, 0)], 1)
+    expect latecomer.ask(client.check_paint()) == :refused("forbidden")
+    expect latecomer.screen.held() == []
+  })
+}
+
 // ## Random crowds, against a plain model that's written from PROTOCOL.md
 
 type Room = Int where 1 <= it <= 20
@@ -105,7 +139,7 @@ type Few = Int where 0 <= it <= 10
 type Wish = watch | sign_in_as_ann | sign_in_as_bob | sign_in_as_moderator
 
 type Step =
-  | ask(wish: Wish, present: Few, newcomers: Few)  // They all ask at the same moment.
+  | ask(wish: Wish, present: Few, arriving: Few)  // They all ask at the same moment.
   | leave(which: Few, ending: Ending)
 
 type Steps = List<Step> where it.size <= 12
@@ -132,9 +166,9 @@ fn Standing.after(self, token: Text?) -> Standing {
   Standing { token: token else @token, is_watching: @is_watching or token is none }
 }
 
-fn Crowd.ask(edit self, wish: Wish, present: Size, newcomers: Size) {
+fn Crowd.ask(edit self, wish: Wish, present: Size, arriving: Size) {
   first = max(@guests.size - present, 0)
-  for _ in 0..min(newcomers, @room - @guests.size) {
+  for _ in 0..min(arriving, @room - @guests.size) {
     @guests.push(Guest { caller: Caller.greet(port) })
   }
 
@@ -162,7 +196,7 @@ fn Crowd.ask(edit self, wish: Wish, present: Size, newcomers: Size) {
 
 fn Crowd.take_step(edit self, step: Step) {
   match step {
-    :ask(wish, present, newcomers) => @ask(wish, present, newcomers)
+    :ask(wish, present, arriving) => @ask(wish, present, arriving)
     :leave(which, ending) => if not @guests.is_empty() {
       leave(@guests.remove(which % @guests.size).caller, ending)
     }

@@ -14,6 +14,7 @@ import ./drawing
 import ./history { History }
 import ./paint { Allowance, Amount, Interval, Ration }
 import ./painters { Painters }
+import ./places { Places, Register }
 import ./secrets  // so that its claims are proved
 import ./state { database }
 import ./striker
@@ -59,7 +60,8 @@ pub fn run(max_connections: Int?) {
     epoch: u64(Random.below(Int.max_value())),
   }
 
-  with saved_state.Store = saved_state_disk.open(database) {
+  room = listening.effective_max_connections()
+  with saved_state.Store = saved_state_disk.open(database), Places = Register(room) {
     database.upkeep().run(() => serve(options.listen, listening, setup))
   }
 }

@@ -5,7 +5,7 @@ pub table Refusal | code: u8 {
   bad_token       | 2  // The token is wrong, or has been replaced.
   forbidden       | 3  // The caller isn't signed in with the role that the request needs.
   out_of_range    | 4  // A field has a value that the protocol doesn't allow.
-  try_later       | 5  // The server is full or its disk is failing, and nothing was done.
+  try_later       | 5  // There's no room, or the disk is failing, and nothing was done.
   unconfirmed     | 6  // Saving failed in a way that may have kept the whole change.
   no_paint        | 7  // The stroke needs more paint than the painter has.
   too_large       | 8  // The line or the fill has more pixels than its limit.

@@ -13,6 +13,7 @@ import ./geometry { Point }
 import ./history { History }
 import ./paint { Ration }
 import ./painters { Badge, Name, Painters }
+import ./places { Place }
 import ./protocol { Reply, Request }
 import ./refusal { Refusal }
 import ./state { database }
@@ -39,7 +40,10 @@ pub data Setup { moderators: config.Tokens, ration: Ration, epoch: u64 }
 
 type Moderator { name: Text }
 type Role = visitor | painter(Badge) | moderator(Moderator)
-type Session { role: Role = :visitor, view: View? = none }
+type Session { role: Role = :visitor, view: View? = none, place: Place? = none }
+
+// Whether the caller has yet to sign in or watch.
+fn Session.is_undecided(self) -> Bool { @role is :visitor and @view is none }
 
 pub fn handle_connection(edit connection: Connection, setup: Setup) {
   connection.mark_idle()
@@ -158,12 +162,14 @@ fn Session.respond(
   match request {
     :sign_in(token) => {
       @role = role_of(token, connection.socket, setup.moderators)
+      @place = none
       :ok
     }
     :check_paint => {
       :paint(database.state().painters.available_paint(@badge(), setup.ration, Clock.now()))
     }
     :watch(viewport, held_tiles) => {
+      if @is_undecided() { @place = places.take_place() else fail Refusal.try_later }
       @view = View(viewport, held_tiles)
       :ok
     }
