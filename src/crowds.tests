@@ -132,6 +132,29 @@ test "a refused WATCH is sent no tiles, then or later" {
   })
 }
 
+// ## Callers who neither sign in nor watch
+
+test "a caller has ten seconds to sign in or watch, and may then watch for ever" {
+  with_room(40, tokens => {
+    var idlers = newcomers(3), onlooker = Caller(port, client.watch(corner))
+    idlers[0].socket.add(client.watch(corner)[..5])
+    for _ in 0..9 {
+      wait(1s)
+      expect idlers[1].ask(client.check_paint()) == :refused("forbidden")
+    }
+
+    for edit idler in idlers { expect idler.is_open() }
+    wait(2s)
+    for edit idler in idlers { expect not idler.is_open() }
+
+    wait(1h)
+    var ann = signed_in(tokens.ann)
+    ann.draw([client.dot(5, 1, 2)], 1)
+    expect onlooker.receive() == []
+    expect onlooker.screen.color_at(1, 2) == 5
+  })
+}
+
 // ## Random crowds, against a plain model that's written from PROTOCOL.md
 
 type Room = Int where 1 <= it <= 20

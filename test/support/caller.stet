@@ -43,3 +43,11 @@ pub fn Caller.draw(edit self, requests: [List<u8>], pixels_in_each: Int) {
     }
   }
 }
+
+// Whether the server has yet to close the connection. It doesn't wait.
+pub fn Caller.is_open(edit self) -> Bool {
+  loop {
+    :ok(size) = Net.read_some(@socket, edit @input, 64 << 10) else return false
+    if size == 0 { return true }
+  }
+}
