@@ -1,4 +1,5 @@
 // These tests crowd the real server, on a simulated network, disk and clock.
+import net
 import tasks
 import server/scenarios { port, wait }
 import /test/support/caller { Caller }
@@ -155,6 +156,40 @@ test "a caller has ten seconds to sign in or watch, and may then watch for ever"
   })
 }
 
+type Habit = silent | asking | watching | dribbling | flooding | malformed | guessing
+
+fn Habit.bytes(self) -> List<u8> {
+  match self {
+    :silent => []
+    :asking => client.check_paint()
+    :watching => client.watch(corner)
+    :dribbling => [0x7f]
+    :flooding => List.filled(2000, client.check_paint()).join([])
+    :malformed => client.frame([0x7f])
+    :guessing => client.sign_in("wrong")
+  }
+}
+
+// The stranger never reads or hangs up, so a flood leaves the server waiting to write.
+test "whatever a stranger sends, the last connection is free for a moderator after 11 seconds" {
+  set_time_limit(120s)
+  (earlier, later) = (each(Habit.all), each(Habit.all))
+  with_room(4, _ => {
+    _audience = onlookers(3)
+    stranger = net.connect("127.0.0.1", port)
+    greets_at = if earlier is :silent { each(0, 19, 22) } else { 0 }
+    for half_second in 0..22 {
+      if half_second == greets_at { stranger.add(client.greeting) }
+      habit = if half_second < 19 { earlier } else { later }
+      _ = Net.write_some(stranger, habit.bytes())
+      wait(500ms)
+    }
+
+    var moderator = signed_in(moderator_token)
+    expect moderator.ask(client.strike_everything("ann")) == :struck(0)
+  })
+}
+
 // ## Random crowds, against a plain model that's written from PROTOCOL.md
 
 type Room = Int where 1 <= it <= 20
@@ -164,6 +199,7 @@ type Wish = watch | sign_in_as_ann | sign_in_as_bob | sign_in_as_moderator
 type Step =
   | ask(wish: Wish, present: Few, arriving: Few)  // They all ask at the same moment.
   | leave(which: Few, ending: Ending)
+  | linger
 
 type Steps = List<Step> where it.size <= 12
 
@@ -220,6 +256,14 @@ fn Crowd.ask(edit self, wish: Wish, present: Size, arriving: Size) {
 fn Crowd.take_step(edit self, step: Step) {
   match step {
     :ask(wish, present, arriving) => @ask(wish, present, arriving)
+    :linger => {
+      wait(11s)
+      for edit guest in @guests {
+        expect guest.caller.is_open() == (guest.standing != Standing {})
+      }
+
+      @guests.retain(guest => guest.standing != Standing {})
+    }
     :leave(which, ending) => if not @guests.is_empty() {
       leave(@guests.remove(which % @guests.size).caller, ending)
     }
