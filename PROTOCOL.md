@@ -4,9 +4,13 @@ A client connects over TCP and sends the four bytes `50 49 58 01` ("PIX", and th
 
 Numbers are unsigned and big-endian. A `text` is a `u8` size and then that many bytes of UTF-8. A `time` is a `u64` of milliseconds since 1970, by the server's clock.
 
-Each request gets one reply, in order, and a client needn't wait for it before sending the next. A connection that's silent for five minutes is closed, unless it's watching.
+Each request gets one reply, in order, and a client needn't wait for it before sending the next.
 
 ## Limits on connections
+
+A connection that's neither signed in nor watching 10 seconds after it was let in is closed, whatever it has sent. One that's silent for five minutes is closed too, unless it's watching. No frame says why.
+
+A server that has no room for a connection sends REFUSED with `try_later` in place of HELLO, and closes it.
 
 An *onlooker* is a connection that's watching and isn't signed in. Onlookers may hold three quarters of the connections that the server has room for, rounded down. A WATCH that would make one too many is refused as `try_later`, and its connection stays open, so that it can sign in. Someone who's already watching can always pan, and a signed-in caller can always watch. An onlooker's place is freed when it signs in, or its connection ends.
 

@@ -1,7 +1,7 @@
 // These tests crowd the real server, on a simulated network, disk and clock.
 import net
 import tasks
-import server/scenarios { port, wait }
+import server/scenarios { move_clock, port, wait }
 import /test/support/caller { Caller }
 import /test/support/client { Message, Rectangle }
 import ./main
@@ -153,6 +153,21 @@ test "a caller has ten seconds to sign in or watch, and may then watch for ever"
     ann.draw([client.dot(5, 1, 2)], 1)
     expect onlooker.receive() == []
     expect onlooker.screen.color_at(1, 2) == 5
+  })
+}
+
+test "a caller who is only just in time has the usual timeouts, however the clock is set" {
+  with_room(4, tokens => {
+    var ann = Caller.greet(port), onlooker = Caller.greet(port)
+    move_clock(each(-1h, 1h))
+    wait(9.5s)
+    expect ann.ask(client.sign_in(tokens.ann)) == :ok
+    expect onlooker.ask(client.watch(corner)) == :ok
+    wait(299s)
+    expect ann.is_open()
+    wait(2s)
+    expect not ann.is_open()
+    expect onlooker.is_open()
   })
 }
 

@@ -22,6 +22,9 @@ import ./view { View }
 
 const max_inspected_marks = 100
 
+// How long a new caller has to sign in or watch.
+const time_to_decide = 10s
+
 // The least time between a viewer's updates, so that a busy area's changes are sent together.
 const update_interval = 50ms
 const never_woken = tasks.Notify.new()
@@ -40,23 +43,37 @@ pub data Setup { moderators: config.Tokens, ration: Ration, epoch: u64 }
 
 type Moderator { name: Text }
 type Role = visitor | painter(Badge) | moderator(Moderator)
-type Session { role: Role = :visitor, view: View? = none, place: Place? = none }
+
+type Session {
+  let_in_at: MonotonicTime,
+  role: Role = :visitor,
+  view: View? = none,
+  place: Place? = none,
+}
 
 // Whether the caller has yet to sign in or watch.
 fn Session.is_undecided(self) -> Bool { @role is :visitor and @view is none }
 
+// Runs a read or a write, and ends the connection if an undecided caller's time runs out.
+fn Session.in_time<T: Owned>(self, transfer: fn() -> T fails listener.EndReason) -> T {
+  if not @is_undecided() { return transfer() }
+  time_left = @let_in_at + time_to_decide - Clock.monotonic()
+  if time_left <= 0s { fail listener.EndReason.idle }  // A busy caller may never make it wait.
+  tasks.limit_waits(time_left, transfer)
+}
+
 pub fn handle_connection(edit connection: Connection, setup: Setup) {
+  var session = Session { let_in_at: Clock.monotonic() }
   connection.mark_idle()
-  if connection.read_exact(protocol.greeting.size) != protocol.greeting {
-    return connection.send(Reply.refused(:malformed).frame())
+  if session.in_time(() => connection.read_exact(protocol.greeting.size)) != protocol.greeting {
+    return session.send(edit connection, :refused(:malformed))
   }
 
-  connection.send(Reply.hello(setup.ration, setup.epoch).frame())
-  var session = Session {}
+  session.send(edit connection, :hello(setup.ration, setup.epoch))
   loop {
     connection.mark_idle()  // A shutdown doesn't wait for a connection that is between requests.
     if edit session.view is some(view) { follow_until_request(edit connection, edit view) }
-    body = read_frame(edit connection)
+    body = session.in_time(() => read_frame(edit connection))
     reply = session.respond(edit connection, setup, protocol.parse(body)) catch e {
       match e {
         Refusal(reason) => Reply.refused(reason)
@@ -70,8 +87,7 @@ pub fn handle_connection(edit connection: Connection, setup: Setup) {
 
     // Updates go first, so that a reply tells the caller that their view is up to date.
     if edit session.view is some(view) { send_updates(edit connection, edit view) }
-    connection.send(reply.frame())
-    connection.flush()  // The next request may wait for the disk, or for a whole strike.
+    session.send(edit connection, reply)
 
     // The caller may be speaking another protocol, or guessing tokens.
     if reply is :refused(:malformed | :bad_token) { return }
@@ -85,6 +101,13 @@ pub fn send_goodbye(socket: net.Conn, reason: listener.EndReason) {
 fn read_frame(edit connection: Connection) -> List<u8> {
   size = connection.read_exact(2).be16(0) else panic("two bytes were read")
   connection.read_exact(size)
+}
+
+fn Session.send(self, edit connection: Connection, reply: Reply) {
+  @in_time(() => {
+    connection.send(reply.frame())
+    connection.flush()  // The next request may wait for the disk, or for a whole strike.
+  })
 }
 
 // ## Updates
