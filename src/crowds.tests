@@ -205,6 +205,19 @@ test "whatever a stranger sends, the last connection is free for a moderator aft
   })
 }
 
+// ## A painter's connections
+
+fn all_eight(token: Str) -> List<Caller> { List.filled_by(8, _ => signed_in(token)) }
+
+test "a painter can't send fills on a ninth connection" {
+  with_room(40, tokens => {
+    _anns = all_eight(tokens.ann)
+    var ninth = Caller.greet(port)
+    expect ninth.ask(client.sign_in(tokens.ann)) == try_later
+    expect ninth.ask(client.fill(5, 0, 0, 4096)) == :refused("forbidden")
+  })
+}
+
 // ## Random crowds, against a plain model that's written from PROTOCOL.md
 
 type Room = Int where 1 <= it <= 20
