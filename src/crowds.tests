@@ -228,6 +228,7 @@ type Step =
   | ask(wish: Wish, present: Few, arriving: Few)  // They all ask at the same moment.
   | leave(which: Few, ending: Ending)
   | linger
+  | enroll_ann_again
 
 type Steps = List<Step> where it.size <= 12
 
@@ -237,6 +238,9 @@ type Crowd { room: Room, tokens: Tokens, guests: List<Guest> = [] }
 
 fn is_allowed(standings: [Standing], room: Room) -> Bool {
   4 * standings.count(each => each.is_watching and each.token is none) <= 3 * room
+    and standings.filter_map(each => each.token).all(token => {
+      token == moderator_token or standings.count(each => each.token == token) <= 8
+    })
 }
 
 fn Tokens.needed_for(self, wish: Wish) -> Text? {
@@ -284,6 +288,7 @@ fn Crowd.ask(edit self, wish: Wish, present: Size, arriving: Size) {
 fn Crowd.take_step(edit self, step: Step) {
   match step {
     :ask(wish, present, arriving) => @ask(wish, present, arriving)
+    :enroll_ann_again => if @guests.size < @room { @tokens.ann = enroll("ann") }
     :linger => {
       wait(11s)
       for edit guest in @guests {
