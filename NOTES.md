@@ -13,7 +13,7 @@
 7. What the server has confirmed survives a crash.
 8. Tokens are secret, and only a moderator may learn who painted a pixel.
 9. However many onlookers there are, and however long they stay, they leave room for a moderator to sign in and strike.
-10. Onlookers never hold more than three quarters of the connections, even if they ask at the same moment.
+10. Onlookers never hold more than three quarters of the connections, nor a painter's token more than 8, even if callers ask at the same moment.
 11. A place is never lost: once callers have gone, as many can come again.
 
 ## Other rules

@@ -14,6 +14,8 @@ A server that has no room for a connection sends REFUSED with `try_later` in pla
 
 An *onlooker* is a connection that's watching and isn't signed in. Onlookers may hold three quarters of the connections that the server has room for, rounded down. A WATCH that would make one too many is refused as `try_later`, and its connection stays open, so that it can sign in. Someone who's already watching can always pan, and a signed-in caller can always watch. An onlooker's place is freed when it signs in, or its connection ends.
 
+A painter's token may be signed in on 8 connections at once. One more SIGN_IN is refused as `try_later`, and leaves its connection open and as it was. Signing in again with the same token on the same connection takes no second place. A place is freed when its connection signs in with another token, or ends. A new token starts with all 8 places, and a moderator's has no limit.
+
 ## The canvas
 
 The canvas is 65,536 pixels each way. A `point` is `x: u16, y: u16`, from the top left. A `color` is a `u8` from this palette, and a pixel with no marks has color 0.

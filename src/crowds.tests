@@ -1,7 +1,7 @@
 // These tests crowd the real server, on a simulated network, disk and clock.
 import net
 import tasks
-import server/scenarios { move_clock, port, wait }
+import server/scenarios { move_clock, port, set_disk_fault, wait }
 import /test/support/caller { Caller }
 import /test/support/client { Message, Rectangle }
 import ./main
@@ -215,6 +215,87 @@ test "a painter can't send fills on a ninth connection" {
     var ninth = Caller.greet(port)
     expect ninth.ask(client.sign_in(tokens.ann)) == try_later
     expect ninth.ask(client.fill(5, 0, 0, 4096)) == :refused("forbidden")
+  })
+}
+
+test "a refused SIGN_IN leaves its connection as it was, until another gives up its place" {
+  with_room(40, tokens => {
+    var anns = all_eight(tokens.ann), ninth = signed_in(tokens.bob)
+    expect ninth.ask(client.sign_in(tokens.ann)) == try_later
+    expect ninth.ask(client.dot(5, 0, 0)) == :drawn(1, 4095)
+    var moderator = signed_in(moderator_token)
+    expect moderator.ask(client.inspect(0, 0)) is :marks([mark]) and mark.painter == "bob"
+
+    expect anns[0].ask(client.sign_in(tokens.ann)) == :ok
+    expect ninth.ask(client.sign_in(tokens.ann)) == try_later
+    expect anns[1].ask(client.sign_in(tokens.bob)) == :ok
+    expect anns[1].ask(client.check_paint()) == :paint(4095)
+    expect ninth.ask(client.sign_in(tokens.ann)) == :ok
+    expect ninth.ask(client.check_paint()) == :paint(4096)
+  })
+}
+
+test "an onlooker whose SIGN_IN is refused keeps their place and their view" {
+  with_room(40, tokens => {
+    var anns = all_eight(tokens.ann), audience = onlookers(30), latecomer = Caller.greet(port)
+    expect audience[0].ask(client.sign_in(tokens.ann)) == try_later
+    expect latecomer.ask(client.watch(corner)) == try_later
+    anns[0].draw([client.dot(5, 1, 2)], 1)
+    expect audience[0].receive() == []
+    expect audience[0].screen.color_at(1, 2) == 5
+  })
+}
+
+test "eight of twenty get a painter's places at once, and eight more once they have gone" {
+  with_room(40, tokens => {
+    var twenty = newcomers(20), gone = 0
+    expect ask_at_once(edit twenty, client.sign_in(tokens.ann)) == (8, 12)
+    for i in reverse 0..20 {
+      if twenty[i].ask(client.check_paint()) is :paint(_) {
+        leave(twenty.remove(i), Ending.all[gone % Ending.all.size])
+        gone += 1
+      }
+    }
+
+    var nine = newcomers(9)
+    expect ask_at_once(edit nine, client.sign_in(tokens.ann)) == (8, 1)
+  })
+}
+
+test "a new token has places of its own, and a moderator's needs none" {
+  with_room(40, tokens => {
+    var earlier = all_eight(tokens.ann)
+    token = enroll("ann")
+    _later = all_eight(token)
+    var ninth = Caller.greet(port)
+    expect ninth.ask(client.sign_in(token)) == try_later
+    for edit caller in earlier {
+      expect caller.ask(client.dot(5, 0, 0)) == :refused("bad_token")
+    }
+
+    earlier.clear()
+    wait(1s)
+    expect ninth.ask(client.sign_in(token)) == try_later
+
+    var moderators = newcomers(12)
+    expect ask_at_once(edit moderators, client.sign_in(moderator_token)) == (12, 0)
+  })
+}
+
+test "a place is freed when its connection is reset while a stroke waits for the disk" {
+  with_room(40, tokens => {
+    anns = all_eight(tokens.ann)
+    set_disk_fault(:slow(1s))
+    for caller in take anns {
+      caller.socket.add(client.dot(5, 0, 0))
+      wait(10ms)
+      leave(caller, :reset)
+    }
+
+    set_disk_fault(:ok)
+    wait(5s)
+    var nine = newcomers(9)
+    expect ask_at_once(edit nine, client.sign_in(tokens.ann)) == (8, 1)
   })
 }
 

@@ -184,16 +184,14 @@ fn Session.respond(
 
   match request {
     :sign_in(token) => {
-      @role = role_of(token, connection.socket, setup.moderators)
-      @place = none
+      @take_role(role_of(token, connection.socket, setup.moderators))
       :ok
     }
     :check_paint => {
       :paint(database.state().painters.available_paint(@badge(), setup.ration, Clock.now()))
     }
     :watch(viewport, held_tiles) => {
-      if @is_undecided() { @place = places.take_place() else fail Refusal.try_later }
-      @view = View(viewport, held_tiles)
+      @watch(View(viewport, held_tiles))
       :ok
     }
     :draw(stroke) => draw(@badge(), stroke, setup.ration)
@@ -204,6 +202,18 @@ fn Session.respond(
       :struck(@wait_for_strike(edit connection, id))
     }
   }
+}
+
+// The old place is only given up once the new one is taken, so that a refusal changes nothing.
+fn Session.take_role(edit self, take role: Role) {
+  if role == @role { return }
+  @place = if role is :painter(badge) { places.take_place(:painter(badge)) } else { none }
+  @role = role
+}
+
+fn Session.watch(edit self, take view: View) {
+  if @is_undecided() { @place = places.take_place(:onlookers) }
+  @view = view
 }
 
 fn Session.badge(self) -> Badge {
