@@ -1,4 +1,5 @@
 // These tests crowd the real server, on a simulated network, disk and clock.
+import fake_net
 import net
 import tasks
 import server/scenarios { move_clock, port, set_disk_fault, wait }
@@ -130,6 +131,15 @@ test "a refused WATCH is sent no tiles, then or later" {
     ann.draw([client.dot(5, 1, 0)], 1)
     expect latecomer.ask(client.check_paint()) == :refused("forbidden")
     expect latecomer.screen.held() == []
+  })
+}
+
+test "onlookers leave the rest of the room even to callers who share their address" {
+  with_room(40, _ => {
+    fake_net.at(each("10.1.2.3", "93.184.216.34"))
+    _audience = onlookers(30)
+    var moderators = newcomers(10)
+    expect ask_at_once(edit moderators, client.sign_in(moderator_token)) == (10, 0)
   })
 }
 
