@@ -10,7 +10,7 @@ Each request gets one reply, in order, and a client needn't wait for it before s
 
 A connection that's neither signed in nor watching 10 seconds after it was let in is closed, whatever it has sent. One that's silent for five minutes is closed too, unless it's watching. No frame says why.
 
-A server that has no room for a connection sends REFUSED with `try_later` in place of HELLO, and closes it.
+A server that has no room for a connection sends REFUSED with `try_later` in place of HELLO, and closes it. There's no limit by address.
 
 An *onlooker* is a connection that's watching and isn't signed in. Onlookers may hold three quarters of the connections that the server has room for, rounded down. A WATCH that would make one too many is refused as `try_later`, and its connection stays open, so that it can sign in. Someone who's already watching can always pan, and a signed-in caller can always watch. An onlooker's place is freed when it signs in, or its connection ends.
 

@@ -33,6 +33,7 @@ pub const options: listener.Options = listener.Options {
   idle_timeout: 5m,
   request_read_timeout: 30s,
   shutdown_timeout: 4s,
+  behind_proxy: true,  // Or a limit by address shuts out a moderator who shares the onlookers'.
   files_per_connection: 0,
   memory_per_connection: 512 << 10,  // The most is while a whole region's tiles are being sent.
 }
