@@ -13,7 +13,7 @@ import ./geometry { Point }
 import ./history { History }
 import ./paint { Ration }
 import ./painters { Badge, Name, Painters }
-import ./places { Place }
+import ./places { Group, Place }
 import ./protocol { Reply, Request }
 import ./refusal { Refusal }
 import ./state { database }
@@ -51,6 +51,12 @@ type Session {
   view: View? = none,
   place: Place? = none,
 }
+  // Each onlooker and painter holds a place in their own group, and nobody else holds one.
+  claim match @role {
+    :visitor if @view is not none => @place?.group == Group.onlookers
+    :painter(badge) => @place?.group == Group.painter(badge)
+    :visitor | :moderator(_) => @place is none
+  }
 
 // Whether the caller has yet to sign in or watch.
 fn Session.is_undecided(self) -> Bool { @role is :visitor and @view is none }
@@ -183,6 +189,16 @@ fn Session.respond(
     or (request is :sign_in(token)
       and any role_of(given, _, _) returned role { given == token and role == @role })
 
+  // A request that's refused leaves the caller signed in as they were, and watching if they were.
+  claim if fails {
+    @role == old @role and (@view is none) == (old @view is none)
+  }
+
+  // Someone who's watching can always pan, and a signed-in caller can always watch.
+  claim if request is :watch(..) and (old @view is not none or old @role is not :visitor) {
+    succeeds
+  }
+
   match request {
     :sign_in(token) => {
       @take_role(role_of(token, connection.socket, setup.moderators))
@@ -207,6 +223,11 @@ fn Session.respond(
 
 // The old place is only given up once the new one is taken, so that a refusal changes nothing.
 fn Session.take_role(edit self, take role: Role) {
+  proved require role is not :visitor
+
+  // Neither a moderator nor a caller who repeats their token is refused for want of a place.
+  claim if role is :moderator(_) or role == old @role { succeeds }
+
   if role == @role { return }
   @place = if role is :painter(badge) { places.take_place(:painter(badge)) } else { none }
   @role = role
