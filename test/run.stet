@@ -80,7 +80,24 @@ fn try_crowd(port: net.Port) {
   })
 }
 
-fn main() {
+// The server has to have room for just 64 connections.
+fn try_full_audience(port: net.Port) {
+  var callers = List.filled_by(64, _ => Caller.greet(port))
+  for i in 0..64 {
+    reply = callers[i].ask(client.watch(Rectangle { x: 0, y: 0, width: 1, height: 1 }))
+    check(reply == if i < 48 { :ok } else { :refused("try_later") }, "three quarters may look on")
+  }
+
+  _ = tasks.sleep(11s)
+  for i in 0..64 {
+    check(callers[i].is_open() == (i < 48), "only the onlookers may stay")
+  }
+
+  var moderator = Caller(port, client.sign_in(moderator_token))
+  check(moderator.ask(client.strike_everything("ann")) == :struck(20), "a moderator can strike")
+}
+
+fn with_server<E>(variables: [exec.EnvVar], trial: fn(net.Port) fails E) {
   program = Env.get("PROGRAM") else panic("PROGRAM isn't set")
   port = settings.port("PORT") else panic("PORT isn't set")
   command = exec.any_program(program, ["--listen", "127.0.0.1:{port}", "--paint", "1000000"])
@@ -88,13 +105,21 @@ fn main() {
   :started(server) = exec.start(command, exec.Start {
     output: :pipe,
     error: :inherit,
-    settings: [moderators],
+    settings: variables + [moderators],
   }) else panic("the server didn't start")
 
   check(Exec.stream(server, :output)?.next() is not none, "the server listens")
 
-  try_largest_fill(port)
-  try_largest_view_and_strike(port)
-  try_crowd(port)
+  trial(port)
   check(exec.stop(server, :term, 10s) is :exited(0), "the server stops cleanly")
+}
+
+fn main() {
+  with_server([], port => {
+    try_largest_fill(port)
+    try_largest_view_and_strike(port)
+    try_crowd(port)
+  })
+
+  with_server([exec.EnvVar { name: "STET_MEMORY", value: "64M" }], try_full_audience)
 }
