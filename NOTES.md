@@ -1,7 +1,8 @@
 # Notes
 
 ## Open questions about the spec
-- **Should there be limits besides paint?** There are none. Watchers are never timed out, so behind a proxy one stranger can take every connection, and a moderator can't get in. Refused fills are free, so a painter on 300 connections can hold each stroke up for half a second, and leaves no mark to find them by. A limit for each address or painter would also turn some honest callers away.
+- **Should some room be kept for moderators alone?** Painters share the quarter that onlookers leave. With room for 40 and a full audience, two painters can take the other 10 and keep a moderator out. We add no limit that wasn't asked for.
+- **Should replacing a token close its connections?** They still count as signed in, until they send a stroke or CHECK_PAINT. So a locked-out vandal can go on watching on up to 8 that they already had, outside the onlookers' limit.
 
 ## Rules that must always hold
 1. Nobody spends more paint than they have, and once a painter is enrolled, only time gives them more.
@@ -27,5 +28,6 @@
 - If the server's clock is set back, a painter's paint doesn't refill until it reaches the time of their last stroke again, even if the clock had been fast. A strike doesn't wait for the clock.
 - A frame is refused for its first fault. So one with a field that's out of range gets `out_of_range`, and keeps its connection, even if it's also the wrong size.
 - On a full disk, strokes are refused, but enrolling and striking work while the store's reserve lasts.
+- A caller whose WATCH or SIGN_IN is refused gets no more than their first 10 seconds.
 - A client that reads none of what it's being sent for a minute is disconnected.
 - History is kept until it's struck, so the data folder keeps growing, by roughly 100 bytes a mark, and over 1 KB for each tile that's painted on.

@@ -39,6 +39,16 @@ struck = ask(struct.pack(">BQQ", 0x12, 0, 2**48) + text(b"ann"))  # STRIKE
 print(struct.unpack(">xQ", struck))                      # (10,): the marks removed
 ```
 
+## Limits on connections
+
+The server has room for a connection for each MiB of its memory limit (`STET_MEMORY`, or else the container's or the machine's), or fewer if `ulimit -Hn` is low.
+
+- *Onlookers*, who watch without signing in, may hold three quarters of that room, rounded down, for as long as they like. The rest is left for painters and moderators.
+- A connection that's neither signed in nor watching after 10 seconds is closed.
+- A painter's token may be signed in on 8 connections at once. A moderator's has no limit.
+
+There's no limit by address. A flood of new connections can still fill the server, and is for a proxy or a firewall to stop.
+
 ## What's proved
 
 The proofs take the store library's word for what its tables do. They start from a request that has been parsed, and stop before a reply or an update is turned into bytes. They cover calls that return, and don't rule out a panic. What they say of saved data is true of a new canvas and is kept by every change, but nothing checks it of a data folder as the server runs.
@@ -72,21 +82,31 @@ The proofs take the store library's word for what its tables do. They start from
 - The answer to CHECK_PAINT or a stroke, even a refusal, is the same whatever the history and whatever another painter's token is.
 - A stroke leaves each tile the same whoever draws it, and updates are made from the picture alone. This says nothing of timing, or of what a strike shows (NOTES.md).
 
+**Places,** which are how connections are limited:
+- Each onlooker holds one of the onlookers' places, each painter's connection holds one of its token's, and no other connection holds any.
+- No more places are held than the limits allow, so onlookers never have all the room. A place is only refused if one more would be too many.
+- Giving a place back frees that one and no other.
+- A refused request leaves its caller signed in as they were, and watching if they were.
+- A pan, a signed-in caller's WATCH, a moderator's SIGN_IN and a repeated one are never refused for want of a place.
+
 ## What's only tested
 
+- That the limits go by the server's real room, and that a place is given back when its connection signs in or ends. Random crowds are compared with a plain model.
+- The 10 seconds, and that a moderator really gets in past a full audience.
 - The bytes on the wire, the count in STRUCK, and the list that INSPECT gives.
 - That the index finds the changed tiles, and that a connection sends its updates promptly and before each reply. Random runs compare strokes, strikes and viewers with a plain model, and have a viewer pan and drop tiles while updates are on their way. Other tests have one stop reading while others paint and strike.
 - That nothing else tells an outsider a secret. One scene is played with different painters and tokens, and a visitor and a painter have to be sent the same. Another looks for tokens in the log and on the disk.
 - Callers who act at the same time.
 - That confirmed work survives crashes, power failures and a bad disk, and that a strike's batches are run to the end, even after an interruption, on a full disk or with the clock set back.
 
-test/run.stet sends the largest requests to the built server. It serves on one core. When we measured it, the largest fill took 20 ms and the largest view 50 ms. A strike of a million marks took 25 to 60 s and about 100 MB, and other painters waited 50 to 400 ms a stroke meanwhile.
+test/run.stet sends the largest requests to the built server. It serves on one core. When we measured it, the largest fill took 20 ms and the largest view 50 ms. A strike of a million marks took 25 to 60 s and about 100 MB, and other painters waited 50 to 400 ms a stroke meanwhile. A painter who sent refused fills on all 8 connections slowed another's dots to 5 ms each. Beside 11,202 onlookers, a moderator connected, signed in and had an empty strike answered in 50 ms.
 
 ## The code
 
 | In src/ | Job |
 |-|-|
 | main, talk, protocol, refusal | Startup, connections and bytes |
+| places | Limits the onlookers' connections, and each painter's |
 | striker | Runs the strikes' batches in the background |
 | drawing, strikes, view | Painting, striking and watching, with no waits |
 | state, painters, picture, history | The saved tables. Tiles and marks are on disk |
