@@ -1,8 +1,7 @@
 # Notes
 
 ## Open questions about the spec
-- **Should some room be kept for moderators alone?** Painters share the quarter that onlookers leave. With room for 40 and a full audience, two painters can take the other 10 and keep a moderator out. We add no limit that wasn't asked for.
-- **Should replacing a token close its connections?** They still count as signed in, until they send a stroke or CHECK_PAINT. So a locked-out vandal can go on watching on up to 8 that they already had, outside the onlookers' limit.
+None.
 
 ## Rules that must always hold
 1. Nobody spends more paint than they have, and once a painter is enrolled, only time gives them more.
@@ -16,6 +15,8 @@
 9. However many onlookers there are, and however long they stay, they leave room for a moderator to sign in and strike.
 10. Onlookers never hold more than three quarters of the connections, nor a painter's token more than 8, even if callers ask at the same moment.
 11. A place is never lost: once callers have gone, as many can come again.
+12. Striking an area never removes a mark or changes a pixel outside it, and leaves none of the marks that it covers.
+13. If nothing else is painted or struck in between, STRIKE_AREA leaves exactly the picture that PREVIEW showed, and removes the number of marks that both PREVIEW and SURVEY gave.
 
 ## Other rules
 - Anyone may watch, but only a moderator enrolls a painter, since a new name is a new allowance.
@@ -28,6 +29,8 @@
 - If the server's clock is set back, a painter's paint doesn't refill until it reaches the time of their last stroke again, even if the clock had been fast. A strike doesn't wait for the clock.
 - A frame is refused for its first fault. So one with a field that's out of range gets `out_of_range`, and keeps its connection, even if it's also the wrong size.
 - On a full disk, strokes are refused, but enrolling and striking work while the store's reserve lasts.
+- No room is kept for moderators alone. They share with painters the quarter that onlookers leave.
+- Replacing a token doesn't close its connections. They count as signed in, and can watch, until they send a stroke or CHECK_PAINT.
 - A caller whose WATCH or SIGN_IN is refused gets no more than their first 10 seconds.
 - A client that reads none of what it's being sent for a minute is disconnected.
 - History is kept until it's struck, so the data folder keeps growing, by roughly 100 bytes a mark, and over 1 KB for each tile that's painted on.
