@@ -55,6 +55,20 @@ claim every a: Point {
   }
 }
 
+// ## Areas
+
+// A rectangle of pixels, from its top left to its bottom right.
+pub data Area { first: Point, last: Point } where first.x <= last.x and first.y <= last.y
+
+pub const whole_canvas = Area {
+  first: Point { x: 0, y: 0 },
+  last: Point { x: canvas_size - 1, y: canvas_size - 1 },
+}
+
+pub fn Area.has(self, point: Point) -> Bool {
+  @first.x <= point.x <= @last.x and @first.y <= point.y <= @last.y
+}
+
 // ## Viewports
 
 // The tiles that a watched rectangle touches, from its top left to its bottom right.

@@ -1,6 +1,6 @@
 // Every mark that has been painted and not struck, by pixel and by painter.
 import server/store
-import ./geometry { Point }
+import ./geometry { Area, Point }
 import ./painters { Name }
 import ./tile { blank, Color, Revision }
 
@@ -10,6 +10,8 @@ pub data Mark { painter: Name, time: Moment, color: Color }
 // A stroke's painter, its time, and the revision that showed it.
 pub type StrokeKey = (Name, Moment, Revision)
 
+// The pixels that a stroke covered, including any that it has since been struck from. Trimming the
+// list would write thousands of points to remove one mark, and strikes have to work on a full disk.
 data Footprint { points: List<Point> }
 
 pub type History {
@@ -80,17 +82,18 @@ pub fn History.add_stroke(edit self, revision: Revision, mark: Mark, points: [Po
   prove @adds_stroke(old self, revision, mark, points)
 }
 
-// Removes a stroke's marks, and returns the pixels that had them.
-pub fn History.remove_stroke(edit self, key: StrokeKey) -> List<Point> {
+// Removes a stroke's marks from an area, and returns the pixels that had them.
+pub fn History.remove_marks(edit self, key: StrokeKey, area: Area) -> List<Point> {
   claim every last: Int {
     if (old self).is_valid(last) {
-      @is_valid(last)
-        and (old self).owns_its_revision(key)
-        and every point: Point { @mark(point, key.2) is none }
+      @is_valid(last) and (old self).owns_its_revision(key) and every point: Point {
+        if area.has(point) { @mark(point, key.2) is none }
+      }
     }
   }
 
-  // No other stroke's marks are touched.
+  // No other stroke's marks are touched, and none outside the area.
+  claim every point in result { area.has(point) }
   claim every point: Point {
     every at: Revision {
       @mark(point, at)
@@ -100,9 +103,17 @@ pub fn History.remove_stroke(edit self, key: StrokeKey) -> List<Point> {
 
   footprint = @strokes.get(key) else panic("the stroke was just listed")
   (_, _, revision) = key
-  for point in footprint.points { @marks.remove((point, revision)) }
-  @strokes.remove(key)
-  footprint.points
+  var removed = List<Point>()
+  for point in footprint.points {
+    if area.has(point) and @marks.has((point, revision)) {
+      @marks.remove((point, revision))
+      removed.push(point)
+    }
+  }
+
+  is_gone = footprint.points.all(point => area.has(point) or not @marks.has((point, revision)))
+  if is_gone { @strokes.remove(key) }
+  removed
 }
 
 pub spec fn is_between(
@@ -115,8 +126,8 @@ pub spec fn is_between(
   key.0 == painter and from <= key.1 <= until and if after is some(last) { last < key }
 }
 
-// Returns up to `count` of a painter's strokes that follow `after`, with the oldest first. It
-// passes over any that are later than `last_revision`.
+// Returns a painter's strokes that follow `after`, with the oldest first, as far as the one that
+// brings them to `enough_pixels`. It passes over any that are later than `last_revision`.
 pub fn History.strokes_between(
   self,
   painter: Name,
@@ -124,7 +135,7 @@ pub fn History.strokes_between(
   until: Moment,
   after: StrokeKey?,
   last_revision: Revision,
-  count: Size,
+  enough_pixels: Size,
 ) -> List<StrokeKey> {
   claim every key in result { key.0 == painter and from <= key.1 <= until }
   claim every key in result { @footprint(key) is not none and key.2 <= last_revision }
@@ -140,7 +151,7 @@ pub fn History.strokes_between(
 
   claim every key: StrokeKey {
     if is_own_cursor
-        and count > 0
+        and enough_pixels > 0
         and @footprint(key) is not none
         and key.2 <= last_revision
         and is_between(key, painter, from, until, after) {
@@ -168,7 +179,7 @@ pub fn History.strokes_between(
   }
 
   spec rows = left.plan.rows
-  var keys = List<StrokeKey>()
+  var keys = List<StrokeKey>(), pixels = 0
   for row in left {
     invariant every listed in keys { rows.get(listed) is not none and listed.2 <= last_revision }
     invariant every j in 0..keys.size {
@@ -183,8 +194,11 @@ pub fn History.strokes_between(
       }
     }
 
-    if keys.size == count { break }
-    if row.key().2 <= last_revision { keys.push(row.key()) }
+    if pixels >= enough_pixels { break }
+    if row.key().2 <= last_revision {
+      keys.push(row.key())
+      pixels += row.read(footprint => footprint.points.size)
+    }
   }
 
   keys

@@ -83,7 +83,7 @@ spec fn State.loses_only_struck_marks(self, before: State) -> Bool {
     every at: Revision {
       if before.history.mark(point, at) is some(mark) and @history.mark(point, at) != some(mark) {
         any id: Text {
-          before.strikes.row(id) is some(strike) and strike.covers(mark, at)
+          before.strikes.row(id) is some(strike) and strike.covers(point, mark, at)
         }
       }
     }

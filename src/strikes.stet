@@ -1,23 +1,28 @@
-// Removes one painter's work over a span of time.
+// Removes one painter's work over a span of time, from one area or the whole canvas.
 //
 // There's no limit to how much that is. So a strike is saved first and then carried out in batches,
 // which lets others paint meanwhile, and lets it go on after a crash.
 import server/store
-import ./geometry { Point }
+import ./geometry { Area, Point, whole_canvas }
 import ./history { History, Mark, StrokeKey }
 import ./painters { Name }
 import ./picture { Dot, Picture }
 import ./state { State }
 import ./tile { Revision }
 
-// A batch ends with the stroke that brings it to this many marks.
-const marks_per_batch = 1024
+// A batch ends with the stroke that brings it to this many pixels. Those outside the area count
+// too, since they take time to read.
+const pixels_per_batch = 1024
 
 // An empty batch would look like the end of the strike.
 type BatchSize = Size where it >= 1
 
 // Both ends of the span are included.
-pub data Target { painter: Name, from: Moment, until: Moment }
+pub data Target { painter: Name, from: Moment, until: Moment, area: Area = whole_canvas }
+
+pub spec fn Target.covers(self, point: Point, mark: Mark) -> Bool {
+  mark.painter == @painter and @from <= mark.time <= @until and @area.has(point)
+}
 
 pub data Strike {
   moderator: Text,
@@ -31,10 +36,8 @@ pub data Strike {
 pub Strike is store.Row { under_way_since as "next_batch" }
 
 // Whether a mark that was painted at `revision` is one that this strike is to remove.
-pub spec fn Strike.covers(self, mark: Mark, revision: Revision) -> Bool {
-  mark.painter == @target.painter
-    and @target.from <= mark.time <= @target.until
-    and revision <= @last_revision
+pub spec fn Strike.covers(self, point: Point, mark: Mark, revision: Revision) -> Bool {
+  @target.covers(point, mark) and revision <= @last_revision
 }
 
 // Whether the batches that are still to come won't look at a stroke.
@@ -46,7 +49,7 @@ spec fn Strike.has_passed(self, key: StrokeKey) -> Bool {
 pub spec fn Strike.has_missed_nothing(self, history: History) -> Bool {
   (if @resume_after is some(last) { last.0 == @target.painter }) and every point: Point {
     every at: Revision {
-      if history.mark(point, at) is some(mark) and @covers(mark, at) {
+      if history.mark(point, at) is some(mark) and @covers(point, mark, at) {
         not @has_passed((mark.painter, mark.time, at))
       }
     }
@@ -96,7 +99,7 @@ pub fn outcome(state: State, id: Str) -> Int? {
   claim if state.is_consistent() and result is not none {
     state.strikes.row(id) is some(order) and every point: Point {
       every at: Revision {
-        if state.history.mark(point, at) is some(mark) { not order.covers(mark, at) }
+        if state.history.mark(point, at) is some(mark) { not order.covers(point, mark, at) }
       }
     }
   }
@@ -109,7 +112,7 @@ fn find(state: State, id: Str) -> Strike {
   state.strikes.get(id) else panic("a strike is never removed")
 }
 
-pub fn run_batch(edit state: State, id: Str, batch_size: BatchSize = marks_per_batch) {
+pub fn run_batch(edit state: State, id: Str, batch_size: BatchSize = pixels_per_batch) {
   claim if (old state).is_consistent() { state.is_consistent() }
 
   // It only removes marks that the strike covers, and it always gets further.
@@ -136,7 +139,10 @@ pub fn run_batch(edit state: State, id: Str, batch_size: BatchSize = marks_per_b
 
   var strike = find(state, id)
   uncovered = strike.remove_batch(edit state.history, batch_size)
-  repaint(edit state.picture, state.history, uncovered)
+
+  // Revisions show in tiles' versions, so empty ones would tell viewers how much the painter has
+  // drawn outside the area.
+  if not uncovered.is_empty() { repaint(edit state.picture, state.history, uncovered) }
   state.strikes.put(id, strike)
 }
 
@@ -147,7 +153,7 @@ pub spec fn Strike.explains(self, before: History, after: History) -> Bool {
       after.mark(point, at) == before.mark(point, at)
         or (after.mark(point, at) is none
           and before.mark(point, at) is some(mark)
-          and @covers(mark, at))
+          and @covers(point, mark, at))
     }
   }
 }
@@ -173,12 +179,11 @@ fn Strike.remove_batch(edit self, edit history: History, batch_size: BatchSize) 
     }
   }
 
-  Target { painter, from, until } = @target
+  Target { painter, from, until, area } = @target
   keys = history.strokes_between(painter, from, until, @resume_after, @last_revision, batch_size)
   var uncovered = List<Point>()
   for done, key in keys {
     invariant @resume_after == if done == 0 { old @resume_after } else { some(keys[done - 1]) }
-    invariant done > 0 or uncovered.is_empty()
     invariant every last: Int {
       if (old history).is_valid(last) {
         history.is_valid(last) and (old self).explains(old history, history)
@@ -191,8 +196,7 @@ fn Strike.remove_batch(edit self, edit history: History, batch_size: BatchSize) 
       }
     }
 
-    if uncovered.size >= batch_size { break }
-    uncovered.append(history.remove_stroke(key))
+    uncovered.append(history.remove_marks(key, area))
     @resume_after = key
   }
 
