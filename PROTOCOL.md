@@ -18,7 +18,9 @@ A painter's token may be signed in on 8 connections at once. One more SIGN_IN is
 
 ## The canvas
 
-The canvas is 65,536 pixels each way. A `point` is `x: u16, y: u16`, from the top left. A `color` is a `u8` from this palette, and a pixel with no marks has color 0.
+The canvas is 65,536 pixels each way. A `point` is `x: u16, y: u16`, from the top left. An `area` is `corner: point, width: u16, height: u16`, and means exactly those pixels, and not whole tiles. It has to be on the canvas, and 1 to 2,048 pixels each way.
+
+A `color` is a `u8` from this palette, and a pixel with no marks has color 0.
 
 | 0 | 1 | 2 | 3 | 4 | 5 | 6 | 7 |
 |-|-|-|-|-|-|-|-|
@@ -41,6 +43,7 @@ The canvas is 65,536 pixels each way. A `point` is `x: u16, y: u16`, from the to
 | `10` | ENROLL | `name: text` | a moderator | ENROLLED |
 | `11` | INSPECT | `point` | a moderator | MARKS |
 | `12` | STRIKE | `from: time`, `until: time`, `painter: text` | a moderator | STRUCK |
+| `15` | STRIKE_AREA | `area`, `from: time`, `until: time`, `painter: text` | a moderator | STRUCK |
 
 - **SIGN_IN** makes the connection a painter's or a moderator's, in place of what it was.
 - **CHECK_PAINT** asks how much paint the painter has. They start with HELLO's `capacity`, and get a unit back every `refill_ms`, up to that much.
@@ -51,6 +54,7 @@ The canvas is 65,536 pixels each way. A `point` is `x: u16, y: u16`, from the to
 - **ENROLL** adds a painter, whose name is 1 to 32 of `a-z`, `0-9`, `_` and `-`. If the name is already enrolled, it gets a new token, and the old one stops working, even on open connections. Its paint stays as it was.
 - **INSPECT** lists a pixel's latest 100 marks, with the latest first.
 - **STRIKE** removes the marks that a painter has made so far in a span, which includes both of its ends. For all time, use 0 to 2^48. Each pixel then shows its latest surviving mark. The reply comes when the strike is finished. A large one goes a few strokes at a time, and carries on after a disconnection or a restart.
+- **STRIKE_AREA** is a STRIKE that removes only the marks inside the area. A line or a fill that crosses the edge keeps its marks outside, with their time and their place among other marks, and a later strike of either kind can remove them. Each removed mark is counted in just one STRUCK, even if strikes overlap or run together.
 
 ## Replies
 

@@ -65,6 +65,18 @@ pub const whole_canvas = Area {
   last: Point { x: canvas_size - 1, y: canvas_size - 1 },
 }
 
+// Returns none if the rectangle is empty, is too large, or goes past the edge of the canvas.
+pub fn Area.of(corner: Point, width: u16, height: u16, max_size: Size) -> Area? {
+  if not (1 <= width <= max_size and 1 <= height <= max_size) { return none }
+  Area { first: corner, last: try Point.of(corner.x + width - 1, corner.y + height - 1) }
+}
+
+pub fn Area.width(self) -> Size { @last.x - @first.x + 1 }
+
+pub fn Area.height(self) -> Size { @last.y - @first.y + 1 }
+
+pub fn Area.describe(self) -> LogLine { "{@width()} by {@height()} at ({@first.x},{@first.y})" }
+
 pub fn Area.has(self, point: Point) -> Bool {
   @first.x <= point.x <= @last.x and @first.y <= point.y <= @last.y
 }
@@ -84,9 +96,8 @@ pub fn Viewport.of(corner: Point, width: u16, height: u16) -> Viewport? {
     }
   }
 
-  if not (1 <= width <= max_viewport_size and 1 <= height <= max_viewport_size) { return none }
-  far_corner = try Point.of(corner.x + width - 1, corner.y + height - 1)
-  Viewport { first: corner.tile(), last: far_corner.tile() }
+  area = try Area.of(corner, width, height, max_viewport_size)
+  Viewport { first: area.first.tile(), last: area.last.tile() }
 }
 
 pub fn Viewport.shows(self, key: TileKey) -> Bool {

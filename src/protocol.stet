@@ -1,7 +1,7 @@
 // Reads requests from bytes, and writes replies as bytes. PROTOCOL.md has the layouts.
 import cursor { Cursor }
 import ./drawing { Receipt, Stroke }
-import ./geometry { Point, TileCoordinate, TileKey, Viewport }
+import ./geometry { Area, Point, TileCoordinate, TileKey, Viewport, whole_canvas }
 import ./history { Mark }
 import ./paint { Amount, Ration }
 import ./painters { Name }
@@ -13,6 +13,8 @@ import ./view { HeldTile, TileUpdate }
 
 // What a client sends first. The last byte is the protocol's version.
 pub const greeting: [u8; 4] = ['P', 'I', 'X', 1]
+
+const max_area_size = 2048
 
 pub type Request =
   | sign_in(token: Text)
@@ -53,7 +55,8 @@ fn read_request(edit fields: Cursor) -> Request {
     0x06 => :draw(Stroke { color: read_color(edit fields), shape: read_fill(edit fields) })
     0x10 => :enroll(read_name(edit fields))
     0x11 => :inspect(read_point(edit fields))
-    0x12 => :strike(read_target(edit fields))
+    0x12 => :strike(read_target(edit fields, whole_canvas))
+    0x15 => :strike(read_area_target(edit fields, max_area_size))
     else => fail Refusal.malformed
   }
 }
@@ -86,10 +89,20 @@ fn read_held_tiles(edit fields: Cursor) -> List<HeldTile> {
   tiles
 }
 
-fn read_target(edit fields: Cursor) -> Target {
+fn read_area(edit fields: Cursor, max_size: Size) -> Area {
+  corner = read_point(edit fields)
+  Area.of(corner, fields.be16(), fields.be16(), max_size) else fail Refusal.out_of_range
+}
+
+fn read_area_target(edit fields: Cursor, max_size: Size) -> Target {
+  area = read_area(edit fields, max_size)
+  read_target(edit fields, area)
+}
+
+fn read_target(edit fields: Cursor, area: Area) -> Target {
   (from, until) = (read_time(edit fields), read_time(edit fields))
   if from > until { fail Refusal.out_of_range }
-  Target { painter: read_name(edit fields), from, until }
+  Target { painter: read_name(edit fields), from, until, area }
 }
 
 fn read_time(edit fields: Cursor) -> Moment {

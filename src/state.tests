@@ -1,6 +1,6 @@
 // Compares the server's logic with a plain model that's written from the spec, over random runs.
 import sim
-import /test/support/client { Rectangle, Screen }
+import /test/support/client { Rectangle, Screen, Span }
 import ./drawing
 import ./paint { Ration }
 import ./protocol
@@ -17,6 +17,13 @@ const names: List<Text> = ["ann", "bob", "cy"]
 type Place = (Int, Int)
 
 data ModelMark { place: Place, painter: Text, ms: Int, color: u8 }
+
+fn ModelMark.is_in(self, area: Rectangle, span: Span) -> Bool {
+  (x, y) = @place
+  area.x <= x < area.x + area.width
+    and area.y <= y < area.y + area.height
+    and span.from <= u64(@ms) <= span.until
+}
 
 // `marks` is in the order that they were painted. Paint refills at a unit each millisecond.
 type Model {
@@ -119,9 +126,16 @@ fn Viewer.expect_to_see(edit self, state: State, model: Model) {
 
 // ## Runs
 
-type Action = dot | row | column | fill | strike | wait
+type Action = dot | row | column | fill | strike | strike_area | wait
 
 fn anywhere() -> Int { low + Sim.below(high - low + 1) }
+
+fn clean_up(edit state: State, edit model: Model, painter: Str, area: Rectangle, span: Span) {
+  count_before = model.marks.size
+  model.marks.retain(mark => not (mark.painter == painter and mark.is_in(area, span)))
+  count = count_before - model.marks.size
+  expect state.strike(client.strike_area(painter, area, span)) == count
+}
 
 fn act(edit state: State, edit model: Model, action: Action, x: Int, y: Int) {
   painter = names[Sim.below(names.size)]
@@ -152,6 +166,12 @@ fn act(edit state: State, edit model: Model, action: Action, x: Int, y: Int) {
       model.marks.retain(mark => not (mark.painter == painter and from <= mark.ms <= until))
       expect state.strike(client.strike(painter, u64(from), u64(until)))
         == count_before - model.marks.size
+    }
+    :strike_area => {
+      area = Rectangle { x: x - 15, y: y - 15, width: 1 + Sim.below(40), height: 1 + Sim.below(40) }
+      from = u64(Sim.below(model.ms / 50 + 1) * 50)
+      times = if Sim.below(2) == 0 { Span {} } else { Span { from, until: from + 50 } }
+      clean_up(edit state, edit model, painter, area, times)
     }
     :wait => model.wait(50)
   }

@@ -9,7 +9,7 @@ import server/listener { Connection }
 import server/rules
 import server/store
 import ./drawing { Stroke }
-import ./geometry { Point }
+import ./geometry { Point, whole_canvas }
 import ./history { History }
 import ./paint { Ration }
 import ./painters { Badge, Name, Painters }
@@ -298,11 +298,14 @@ fn begin_strike(moderator: Moderator, target: Target) -> Text {
     id = tx.new_id()
     strikes.begin(edit state, id, moderator.name, target, tx.now)
     tx.allow_when_full()
-    tx.log_after_commit(
-      "{moderator.name} struck {target.painter} from {target.from} until {target.until}"
-    )
+    tx.log_after_commit(describe_strike(moderator, target))
     id
   })
+}
+
+fn describe_strike(moderator: Moderator, target: Target) -> LogLine {
+  line: LogLine = "{moderator.name} struck {target.painter} from {target.from} until {target.until}"
+  if target.area == whole_canvas { line } else { "{line} in the area of {target.area.describe()}" }
 }
 
 // Returns how many marks the strike removed. The moderator's own view is kept current meanwhile.

@@ -53,6 +53,17 @@ pub fn strike(painter: Str, from: u64, until: u64) -> List<u8> {
 
 pub fn strike_everything(painter: Str) -> List<u8> { strike(painter, 0, 1 << 48) }
 
+pub data Span { from: u64 = 0, until: u64 = 1 << 48 }
+
+fn area_request(kind: u8, area: Rectangle, span: Span, name: Str) -> List<u8> {
+  place = shorts([area.x, area.y, area.width, area.height])
+  frame(concat([[kind], place, span.from.be_bytes(), span.until.be_bytes(), sized(name)]))
+}
+
+pub fn strike_area(painter: Str, area: Rectangle, span: Span = Span {}) -> List<u8> {
+  area_request(0x15, area, span, painter)
+}
+
 // ## What the server sends
 
 pub data Mark { time: u64, color: u8, painter: Text }

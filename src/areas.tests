@@ -1,0 +1,203 @@
+// Tests the requests about an area, with the real main on a simulated network, disk and clock.
+import tasks
+import server/scenarios {
+  becomes_true, checkpoint, close, kill, main_host, set_disk_fault, start, wait,
+}
+import /test/support/client { Rectangle, Screen, Span }
+import ./main
+import ./scenes { connect, connect_as, join, look, moderator_token, receive, send }
+
+with scenarios
+
+const mural = Rectangle { x: 30, y: 5, width: 10, height: 1 }
+const corner = Rectangle { x: 0, y: 0, width: 256, height: 256 }
+const last_pixel = Rectangle { x: 65_535, y: 65_535, width: 1, height: 1 }
+
+// When each of the four strokes on the mural was drawn.
+data Times { ann_line: u64, van_line: u64, van_dot: u64, bob_dot: u64 }
+
+// Has a painter draw over (x, 5), and returns the stroke's time.
+fn draw_over(x: Int, painter: Str, stroke: [u8]) -> u64 {
+  expect send(painter, stroke) is [:drawn(..)]
+  [:marks([latest, ..])] = send("mod", client.inspect(x, 5)) else panic("the pixel has no mark")
+  latest.time
+}
+
+// Starts the server, signs a moderator in on the connection "mod", and has the mural painted.
+fn with_mural(scenario: fn(Times)) {
+  scenarios.run(
+    () => {
+      main.run(max_connections: none) catch _ { return 1 }
+      0
+    },
+    settings: [
+      "--listen",
+      "127.0.0.1:8090",
+      "--paint",
+      "20000",
+      "--refill",
+      "1h",
+      "MODERATORS=mod:{moderator_token}",
+    ],
+    () => {
+      connect_as("mod", moderator_token)
+      join(["ann", "bob", "van"])
+      scenario(Times {
+        ann_line: draw_over(31, "ann", client.line(12, 28, 5, 37, 5)),
+        van_line: draw_over(31, "van", client.line(3, 25, 5, 44, 5)),
+        van_dot: draw_over(31, "van", client.dot(5, 31, 5)),
+        bob_dot: draw_over(33, "bob", client.dot(10, 33, 5)),
+      })
+    },
+  )
+}
+
+fn onlooker(connection: Str) -> Screen {
+  connect(connection)
+  look(connection, corner)
+}
+
+fn crash_and_restart() {
+  kill()
+  set_disk_fault(:ok)
+  start([])
+  close("mod")
+  connect_as("mod", moderator_token)
+}
+
+// ## STRIKE_AREA
+
+// Returns the colors where van's line was drawn.
+fn along_the_line(screen: Screen) -> List<u8> {
+  List.filled_by(20, i => screen.color_at(25 + i, 5))
+}
+
+test "striking an area reaches viewers, and leaves the rest of a line for a later strike" {
+  with_mural(times => {
+    var steady = onlooker("steady"), roaming = onlooker("roaming")
+    expect send("roaming", client.watch(last_pixel)) == [:ok]
+    expect send("mod", client.strike_area("van", mural)) == [:struck(11)]
+
+    expect steady.apply(receive("steady")) == []
+    expect roaming.apply(send("roaming", client.watch(corner, roaming.held()))) == [:ok]
+    for screen in [steady, roaming] {
+      expect along_the_line(screen)
+        == [3, 3, 3, 3, 3, 12, 12, 12, 10, 12, 12, 12, 12, 0, 0, 3, 3, 3, 3, 3]
+    }
+
+    expect send("mod", client.strike_area("van", mural)) == [:struck(0)]
+    expect send("van", client.check_paint()) == [:paint(20_000 - 21)]
+
+    crash_and_restart()
+    expect send("mod", client.strike("van", times.van_line, times.van_line)) == [:struck(10)]
+    expect along_the_line(look("mod", corner))
+      == [0, 0, 0, 12, 12, 12, 12, 12, 10, 12, 12, 12, 12, 0, 0, 0, 0, 0, 0, 0]
+  })
+}
+
+test "strikes that overlap and run together count each mark once" {
+  with_mural(_ => {
+    strikes = [
+      client.strike_area("van", mural),
+      client.strike_area("van", Rectangle { ..mural, x: 35 }),
+      client.strike_everything("van"),
+    ]
+    for i in 0..3 { connect_as("mod-{i}", moderator_token) }
+    replies = simulate(only: [], () => tasks.map_index(3, i => send("mod-{i}", strikes[i])))
+    expect replies is [[:struck(a)], [:struck(b)], [:struck(c)]] and a + b + c == 21
+    expect look("mod", corner).color_at(33, 5) == 10
+  })
+}
+
+test "a strike of an area finishes unasked after a crash" {
+  set_time_limit(120s)
+  with_mural(_ => {
+    for y in 100..200 {
+      expect send("van", client.line(9, 100, y, 199, y)) is [:drawn(..)]
+    }
+
+    var before = onlooker("before")
+    set_disk_fault(:slow(1s))
+    area = Rectangle { x: 125, y: 110, width: 50, height: 80 }
+    expect send("mod", client.strike_area("van", area)) == []
+    expect becomes_true(
+      1m,
+      () => before.apply(receive("before")) == [] and before.count(9) < 10_000,
+    )
+    expect before.count(9) > 8000
+    crash_and_restart()
+
+    wait(10s)
+    after = onlooker("after")
+    expect after.count(9) == 6000
+    for x in 125..175 {
+      for y in 110..190 { expect after.color_at(x, y) == 0 }
+    }
+  })
+}
+
+test "an area can be struck on a full disk, past strokes that are outside it" {
+  with_mural(_ => {
+    expect send("van", client.line(9, 0, 9, 1023, 9) + client.line(9, 0, 10, 1023, 10))
+      is [:drawn(..), :drawn(..)]
+    main_host().edit_disk(disk => { disk.free_bytes = 0 })
+    expect send("van", client.line(9, 0, 31, 4095, 31)) == [:refused("try_later")]
+    wait(10s)
+    expect send("mod", client.strike_area("van", mural)) == [:struck(11)]
+  })
+}
+
+test "a strike's line in the log gives its area, if it has one" {
+  with_mural(_ => {
+    since = checkpoint()
+    expect send("mod", client.strike("van", 0, 1)) == [:struck(0)]
+    expect send("mod", client.strike_area("van", mural, Span { until: 1 })) == [:struck(0)]
+    line = `"mod" struck van from 1970-01-01T00:00:00.000Z until 1970-01-01T00:00:00.001Z`
+    expect since.log_lines() == ["{line}", "{line} in the area of 10 by 1 at (30,5)"]
+  })
+}
+
+// ## Refusals
+
+// Returns each kind of request about an area.
+fn requests(name: Str, area: Rectangle, span: Span = Span {}) -> List<List<u8>> {
+  [client.strike_area(name, area, span)]
+}
+
+fn expect_refused(connection: Str, asked: [List<u8>], reason: Str) {
+  for request in asked { expect send(connection, request) == [:refused(reason)] }
+}
+
+test "only a moderator may ask about an area, and nobody else learns who's enrolled" {
+  with_mural(_ => {
+    _ = onlooker("onlooker")
+    for caller in ["ann", "onlooker"] {
+      expect_refused(caller, requests("van", mural) + requests("zed", mural), "forbidden")
+    }
+  })
+}
+
+test "a request needs a real area, span and name" {
+  with_mural(_ => {
+    _ = look("mod", corner)  // Any change would arrive with a refusal.
+    for area in [
+      Rectangle { ..mural, width: 0 },
+      Rectangle { ..mural, height: 0 },
+      Rectangle { ..mural, width: 2049 },
+      Rectangle { ..mural, height: 2049 },
+      Rectangle { x: 65_535, y: 0, width: 2, height: 1 },
+      Rectangle { x: 0, y: 65_535, width: 1, height: 2 },
+    ] {
+      expect_refused("mod", requests("van", area), "out_of_range")
+    }
+
+    for span in [Span { from: 2, until: 1 }, Span { until: u64.max_value() }] {
+      expect_refused("mod", requests("van", mural, span), "out_of_range")
+    }
+
+    expect_refused("mod", requests("Ann", mural), "out_of_range")
+    for (name, reason) in [("", "out_of_range"), ("zed", "no_such_painter")] {
+      expect_refused("mod", [client.strike_area(name, mural)], reason)
+    }
+  })
+}
