@@ -5,7 +5,7 @@ import server/scenarios {
 }
 import /test/support/client { Rectangle, Screen, Span }
 import ./main
-import ./scenes { connect, connect_as, join, look, moderator_token, receive, send }
+import ./scenes { connect, connect_as, join, look, marks_at, moderator_token, receive, send }
 
 with scenarios
 
@@ -63,6 +63,34 @@ fn crash_and_restart() {
   start([])
   close("mod")
   connect_as("mod", moderator_token)
+}
+
+// ## PREVIEW
+
+test "a preview shows what a strike would leave, and changes nothing" {
+  with_mural(times => {
+    _ = onlooker("onlooker")
+    expect send("mod", client.preview("van", mural))
+      == [:previewed(11, [0xcc, 0xca, 0xcc, 0xcc, 0x00])]
+    expect send("mod", client.preview("van", mural, Span {
+      from: times.van_line,
+      until: times.van_line,
+    })) == [:previewed(10, [0xc5, 0xca, 0xcc, 0xcc, 0x00])]
+
+    expect send("mod", client.preview("van", Rectangle { x: 31, y: 4, width: 3, height: 3 }))
+      == [:previewed(4, [0x00, 0x0c, 0xca, 0x00, 0x00])]
+    expect receive("onlooker") == [] and marks_at(31, 5).size == 3
+  })
+}
+
+test "a preview is at most 256 pixels each way" {
+  with_mural(_ => {
+    expect send("mod", client.preview("van", corner)) is [:previewed(21, colors)]
+      and colors.size == 32_768
+    for area in [Rectangle { ..mural, width: 257 }, Rectangle { ..mural, height: 257 }] {
+      expect send("mod", client.preview("van", area)) == [:refused("out_of_range")]
+    }
+  })
 }
 
 // ## STRIKE_AREA
@@ -161,7 +189,7 @@ test "a strike's line in the log gives its area, if it has one" {
 
 // Returns each kind of request about an area.
 fn requests(name: Str, area: Rectangle, span: Span = Span {}) -> List<List<u8>> {
-  [client.strike_area(name, area, span)]
+  [client.preview(name, area, span), client.strike_area(name, area, span)]
 }
 
 fn expect_refused(connection: Str, asked: [List<u8>], reason: Str) {
@@ -197,7 +225,7 @@ test "a request needs a real area, span and name" {
 
     expect_refused("mod", requests("Ann", mural), "out_of_range")
     for (name, reason) in [("", "out_of_range"), ("zed", "no_such_painter")] {
-      expect_refused("mod", [client.strike_area(name, mural)], reason)
+      expect_refused("mod", [client.preview(name, mural), client.strike_area(name, mural)], reason)
     }
   })
 }

@@ -75,6 +75,9 @@ pub fn Area.width(self) -> Size { @last.x - @first.x + 1 }
 
 pub fn Area.height(self) -> Size { @last.y - @first.y + 1 }
 
+// Returns the x of each column of pixels, from left to right.
+pub fn Area.columns(self) -> List<Coordinate> { List.filled_by(@width(), i => @first.x + i) }
+
 pub fn Area.describe(self) -> LogLine { "{@width()} by {@height()} at ({@first.x},{@first.y})" }
 
 pub fn Area.has(self, point: Point) -> Bool {

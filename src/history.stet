@@ -1,6 +1,6 @@
 // Every mark that has been painted and not struck, by pixel and by painter.
 import server/store
-import ./geometry { Area, Point }
+import ./geometry { Area, Coordinate, Point }
 import ./painters { Name }
 import ./tile { blank, Color, Revision }
 
@@ -224,6 +224,15 @@ proof fn key_bounds_keys(bound: StrokeKey, key: StrokeKey) {
 // Returns up to `count` of a pixel's marks, with the latest first.
 pub fn History.latest_marks(self, point: Point, count: Size) -> List<Mark> {
   @marks.all().under(point).reversed().limit(count).values()
+}
+
+// Walks the marks in one of an area's columns, from the top down, with each pixel's oldest first.
+pub fn History.marks_in_column(
+  self,
+  area: Area,
+  x: Coordinate,
+) -> store.Iter<(Point, Revision), Mark, store.OnDisk> {
+  @marks.all().from(Point { x, y: area.first.y }).through(Point { x, y: area.last.y })
 }
 
 pub spec fn History.has_no_mark_after(self, point: Point, revision: Int) -> Bool {

@@ -5,6 +5,7 @@ import ./geometry { Area, Point, TileCoordinate, TileKey, Viewport, whole_canvas
 import ./history { Mark }
 import ./paint { Amount, Ration }
 import ./painters { Name }
+import ./preview { Preview }
 import ./refusal { Refusal }
 import ./shapes { FillLimit, Shape }
 import ./strikes { Target }
@@ -15,6 +16,7 @@ import ./view { HeldTile, TileUpdate }
 pub const greeting: [u8; 4] = ['P', 'I', 'X', 1]
 
 const max_area_size = 2048
+const max_preview_size = 256
 
 pub type Request =
   | sign_in(token: Text)
@@ -24,6 +26,7 @@ pub type Request =
   | enroll(Name)
   | inspect(Point)
   | strike(Target)
+  | preview(Target)
 
 pub type Reply =
   | hello(ration: Ration, epoch: u64)
@@ -34,6 +37,7 @@ pub type Reply =
   | enrolled(token: Text)
   | marks(List<Mark>)
   | struck(marks_removed: Int)
+  | previewed(Preview)
 
 // ## Requests
 
@@ -56,6 +60,7 @@ fn read_request(edit fields: Cursor) -> Request {
     0x10 => :enroll(read_name(edit fields))
     0x11 => :inspect(read_point(edit fields))
     0x12 => :strike(read_target(edit fields, whole_canvas))
+    0x14 => :preview(read_area_target(edit fields, max_preview_size))
     0x15 => :strike(read_area_target(edit fields, max_area_size))
     else => fail Refusal.malformed
   }
@@ -142,6 +147,10 @@ pub fn Reply.frame(self) -> List<u8> {
       for mark in marks { put_mark(edit body, mark) }
     })
     :struck(marks_removed) => frame(0x92, body => body.put_be64(u64(marks_removed)))
+    :previewed(preview) => frame(0x94, body => {
+      body.put_be64(u64(preview.marks))
+      put_colors(edit body, preview.colors)
+    })
   }
 }
 
@@ -154,7 +163,7 @@ pub fn update_frame(sent: TileUpdate) -> List<u8> {
     })
     :whole(colors) => frame(0xa1, body => {
       put_tile_header(edit body, sent)
-      for pair in colors.chunks(2) { body.push(pair[0] * 16 + pair[1]) }
+      put_colors(edit body, colors)
     })
   }
 }
@@ -168,6 +177,11 @@ fn frame(kind: u8, put_fields: fn(edit List<u8>)) -> List<u8> {
 fn put_text(edit body: List<u8>, text: Str) {
   body.push(u8(text.size))
   body.extend(text)
+}
+
+// An odd number of colors ends with four zero bits.
+fn put_colors(edit body: List<u8>, colors: [Color]) {
+  for pair in colors.chunks(2) { body.push(pair[0] * 16 + (pair.get(1) else 0)) }
 }
 
 fn put_mark(edit body: List<u8>, mark: Mark) {

@@ -1,9 +1,10 @@
 // Compares the server's logic with a plain model that's written from the spec, over random runs.
 import sim
-import /test/support/client { Rectangle, Screen, Span }
+import /test/support/client { Message, Rectangle, Screen, Span }
 import ./drawing
 import ./paint { Ration }
-import ./protocol
+import ./preview { Preview }
+import ./protocol { Reply }
 import ./view { View }
 
 // The runs stay in a small square around the place where four regions meet.
@@ -36,6 +37,17 @@ fn Model.colors(self) -> Map<Place, u8> {
   var colors = Map<Place, u8>()
   for mark in @marks { colors[mark.place] = mark.color }
   colors
+}
+
+fn Model.packed_colors(self, area: Rectangle) -> List<u8> {
+  colors = @colors()
+  var bytes = List.filled((area.width * area.height + 1) / 2, u8(0))
+  for i in 0..area.width * area.height {
+    color = colors.get((area.x + i % area.width, area.y + i / area.width)) else 0
+    bytes[i / 2] += if i % 2 == 0 { color << 4 } else { color }
+  }
+
+  bytes
 }
 
 fn Model.wait(edit self, ms: Int) {
@@ -92,6 +104,18 @@ fn State.strike(edit self, request: [u8]) -> Int {
   }
 }
 
+// Returns a reply as the client reads it.
+fn received(reply: Reply) -> List<Message> {
+  var input = reply.frame()
+  client.take_messages(edit input)
+}
+
+fn State.preview(self, request: [u8]) -> List<Message> {
+  :preview(target) = protocol.parse(request[2..]) else panic("not a preview")
+  columns = target.area.columns().map(x => Preview.of_column(@history, target, x))
+  received(:previewed(Preview.join(target.area, columns)))
+}
+
 type Viewer { screen: Screen = Screen(), area: Rectangle, view: View }
 
 fn view_of(area: Rectangle, screen: Screen) -> View {
@@ -134,6 +158,8 @@ fn clean_up(edit state: State, edit model: Model, painter: Str, area: Rectangle,
   count_before = model.marks.size
   model.marks.retain(mark => not (mark.painter == painter and mark.is_in(area, span)))
   count = count_before - model.marks.size
+  expect state.preview(client.preview(painter, area, span))
+    == [:previewed(u64(count), model.packed_colors(area))]
   expect state.strike(client.strike_area(painter, area, span)) == count
 }
 

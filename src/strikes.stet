@@ -20,7 +20,7 @@ type BatchSize = Size where it >= 1
 // Both ends of the span are included.
 pub data Target { painter: Name, from: Moment, until: Moment, area: Area = whole_canvas }
 
-pub spec fn Target.covers(self, point: Point, mark: Mark) -> Bool {
+pub fn Target.covers(self, point: Point, mark: Mark) -> Bool {
   mark.painter == @painter and @from <= mark.time <= @until and @area.has(point)
 }
 

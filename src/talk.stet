@@ -6,6 +6,7 @@ import tasks
 import server/auth_throttle
 import server/config
 import server/listener { Connection }
+import server/marks
 import server/rules
 import server/store
 import ./drawing { Stroke }
@@ -14,9 +15,10 @@ import ./history { History }
 import ./paint { Ration }
 import ./painters { Badge, Name, Painters }
 import ./places { Group, Place }
+import ./preview { Preview }
 import ./protocol { Reply, Request }
 import ./refusal { Refusal }
-import ./state { database }
+import ./state { database, State }
 import ./strikes { Target }
 import ./view { View }
 
@@ -218,6 +220,7 @@ fn Session.respond(
       id = begin_strike(@moderator(), target)
       :struck(@wait_for_strike(edit connection, id))
     }
+    :preview(target) => preview_strike(@moderator(), target)
   }
 }
 
@@ -289,6 +292,26 @@ fn inspect(_moderator: Moderator, point: Point) -> Reply {
   })
 
   :marks(marks)
+}
+
+fn preview_strike(_moderator: Moderator, target: Target) -> Reply {
+  snapshot = database.state()
+  if not snapshot.painters.has(target.painter) { fail Refusal.no_such_painter }
+  columns = target.area.columns().map(x => {
+    read_in_turn(snapshot, history => Preview.of_column(history, target, x))
+  })
+
+  :previewed(Preview.join(target.area, columns))
+}
+
+// Makes one of a request's many reads. The store lets other tasks run during a long read, but ends
+// it after a minute, so an area is read a column at a time.
+fn read_in_turn<T: Copy + Owned>(
+  snapshot: Frozen<State>,
+  reader: pure fn(History) -> T allowing marks.Rows,
+) -> T {
+  if not tasks.yield_now() { fail listener.EndReason.draining }
+  store.read_state(copy snapshot, state => reader(state.history))
 }
 
 // Returns the strike's id. Once it's saved, it's carried out whether or not anyone waits for it.

@@ -60,6 +60,10 @@ fn area_request(kind: u8, area: Rectangle, span: Span, name: Str) -> List<u8> {
   frame(concat([[kind], place, span.from.be_bytes(), span.until.be_bytes(), sized(name)]))
 }
 
+pub fn preview(painter: Str, area: Rectangle, span: Span = Span {}) -> List<u8> {
+  area_request(0x14, area, span, painter)
+}
+
 pub fn strike_area(painter: Str, area: Rectangle, span: Span = Span {}) -> List<u8> {
   area_request(0x15, area, span, painter)
 }
@@ -77,6 +81,7 @@ pub type Message =
   | enrolled(token: Text)
   | marks(List<Mark>)
   | struck(marks_removed: u64)
+  | previewed(marks: u64, packed_colors: List<u8>)
   | pixels(tile: TileVersion, base: u64, pixels: List<(Int, u8)>)
   | tile(tile: TileVersion, colors: List<u8>)
 
@@ -109,6 +114,7 @@ fn read_message(edit fields: Cursor) -> Message {
     0x90 => :enrolled(read_text(edit fields))
     0x91 => :marks(read_marks(edit fields))
     0x92 => :struck(fields.be64())
+    0x94 => :previewed(fields.be64(), fields.bytes(fields.rest.size))
     0xa0 => :pixels(read_tile_version(edit fields), fields.be64(), read_pixels(edit fields))
     0xa1 => :tile(read_tile_version(edit fields), read_colors(edit fields))
     else => panic("a frame is of an unknown kind")
