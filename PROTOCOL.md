@@ -43,6 +43,7 @@ A `color` is a `u8` from this palette, and a pixel with no marks has color 0.
 | `10` | ENROLL | `name: text` | a moderator | ENROLLED |
 | `11` | INSPECT | `point` | a moderator | MARKS |
 | `12` | STRIKE | `from: time`, `until: time`, `painter: text` | a moderator | STRUCK |
+| `13` | SURVEY | `area`, `from: time`, `until: time`, `after: text` | a moderator | SURVEYED |
 | `14` | PREVIEW | `area`, `from: time`, `until: time`, `painter: text` | a moderator | PREVIEWED |
 | `15` | STRIKE_AREA | `area`, `from: time`, `until: time`, `painter: text` | a moderator | STRUCK |
 
@@ -55,10 +56,11 @@ A `color` is a `u8` from this palette, and a pixel with no marks has color 0.
 - **ENROLL** adds a painter, whose name is 1 to 32 of `a-z`, `0-9`, `_` and `-`. If the name is already enrolled, it gets a new token, and the old one stops working, even on open connections. Its paint stays as it was.
 - **INSPECT** lists a pixel's latest 100 marks, with the latest first.
 - **STRIKE** removes the marks that a painter has made so far in a span, which includes both of its ends. For all time, use 0 to 2^48. Each pixel then shows its latest surviving mark. The reply comes when the strike is finished. A large one goes a few strokes at a time, and carries on after a disconnection or a restart.
+- **SURVEY** lists the painters who have surviving marks in the area and the span, covered or not. It gives the first 100 whose names come after `after` in byte order, and `more` is 1 if others follow, or else 0. `after` is empty or any valid name, enrolled or not. For each painter, `marks` is how many such marks they have, `showing` is how many of those are their pixel's latest surviving mark, of any painter or time, and `first` and `last` are the lowest and highest of those marks' times.
 - **PREVIEW** shows what a STRIKE_AREA with the same fields would do: how many marks it would remove, and the color that each pixel of the area would then show.
 - **STRIKE_AREA** is a STRIKE that removes only the marks inside the area. A line or a fill that crosses the edge keeps its marks outside, with their time and their place among other marks, and a later strike of either kind can remove them. Each removed mark is counted in just one STRUCK, even if strikes overlap or run together.
 
-PREVIEW changes nothing, and no viewer is sent anything for it. Each reply describes the canvas at one moment, which includes everything that was confirmed before the request. Marks that an unfinished strike hasn't yet removed still count.
+SURVEY and PREVIEW change nothing, and no viewer is sent anything for them. Each reply describes the canvas at one moment, which includes everything that was confirmed before the request. Marks that an unfinished strike hasn't yet removed still count.
 
 ## Replies
 
@@ -72,6 +74,7 @@ PREVIEW changes nothing, and no viewer is sent anything for it. Each reply descr
 | `90` | ENROLLED | `token: text` |
 | `91` | MARKS | to the end of the frame: `time`, `color`, `painter: text` |
 | `92` | STRUCK | `marks_removed: u64` |
+| `93` | SURVEYED | `more: u8`, and then to the end of the frame: `marks: u64`, `showing: u32`, `first: time`, `last: time`, `painter: text` |
 | `94` | PREVIEWED | `marks: u64`, and then the area's colors in reading order: two in each byte, the first in the high four bits. Rows aren't padded, and an odd count ends with four zero bits |
 
 | Reason | Name | Meaning |

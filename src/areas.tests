@@ -1,11 +1,13 @@
 // Tests the requests about an area, with the real main on a simulated network, disk and clock.
 import tasks
 import server/scenarios {
-  becomes_true, checkpoint, close, kill, main_host, set_disk_fault, start, wait,
+  becomes_true, checkpoint, close, kill, main_host, move_clock, set_disk_fault, start, wait,
 }
-import /test/support/client { Rectangle, Screen, Span }
+import /test/support/client { Rectangle, Screen, Span, Tally }
 import ./main
-import ./scenes { connect, connect_as, join, look, marks_at, moderator_token, receive, send }
+import ./scenes {
+  connect, connect_as, enroll, join, look, marks_at, moderator_token, receive, send,
+}
 
 with scenarios
 
@@ -63,6 +65,76 @@ fn crash_and_restart() {
   start([])
   close("mod")
   connect_as("mod", moderator_token)
+}
+
+// ## SURVEY
+
+test "a survey lists who has marks in an area and a span, covered or not" {
+  with_mural(times => {
+    _ = onlooker("onlooker")
+    Times { ann_line, van_line, van_dot, bob_dot } = times
+    ann: Tally = ("ann", 8, 0, ann_line, ann_line)
+    bob: Tally = ("bob", 1, 1, bob_dot, bob_dot)
+    van: Tally = ("van", 11, 9, van_line, van_dot)
+    expect send("mod", client.survey(mural)) == [:surveyed(0, [ann, bob, van])]
+    expect send("mod", client.survey(mural, Span { from: van_line, until: van_line }))
+      == [:surveyed(0, [("van", 10, 8, van_line, van_line)])]
+    expect send("mod", client.survey(mural, after: "b")) == [:surveyed(0, [bob, van])]
+    expect send("mod", client.survey(mural, after: "van")) == [:surveyed(0, [])]
+    expect send("mod", client.survey(Rectangle { ..mural, y: 6 })) == [:surveyed(0, [])]
+    expect receive("onlooker") == []
+  })
+}
+
+// Returns `more`, and each painter of the last pixel with their marks and how many are showing.
+fn page_after(name: Str) -> (u8, List<(Text, Int, Int)>) {
+  [:surveyed(more, tallies)] =
+    send("mod", client.survey(last_pixel, after: name)) else panic("no survey")
+  (more, tallies.map(((painter, marks, showing, _, _)) => (painter, Int(marks), Int(showing))))
+}
+
+test "a survey gives a hundred painters at a time" {
+  set_time_limit(120s)
+  with_mural(_ => {
+    painters: List<(Text, Int, Int)> =
+      List.filled_by(101, i => ("p{i.zero_pad(3)}", 1, Int(i == 100)))
+    for (name, _, _) in painters {
+      expect send("ann", client.sign_in(enroll(name)) + client.dot(1, 65_535, 65_535))
+        is [:ok, :drawn(..)]
+    }
+
+    expect page_after("") == (1, copy painters[..100])
+    expect page_after("p099") == (0, [("p100", 1, 1)])
+    expect page_after("p000") == (0, copy painters[1..])
+  })
+}
+
+test "a survey gives the lowest and highest times, even if the clock went back" {
+  with_mural(times => {
+    move_clock(-1h)
+    earlier = draw_over(33, "bob", client.dot(1, 33, 5))
+    expect send("mod", client.survey(mural, after: "ann")) is [:surveyed(0, [bob, _])]
+      and bob == ("bob", 2, 1, earlier, times.bob_dot)
+    expect send("mod", client.survey(mural, Span { until: earlier }))
+      == [:surveyed(0, [("bob", 1, 1, earlier, earlier)])]
+  })
+}
+
+test "marks that an unfinished strike hasn't yet removed still count" {
+  with_mural(_ => {
+    connect_as("other mod", moderator_token)
+    for y in 10..14 {
+      expect send("bob", client.line(9, 0, y, 1023, y)) is [:drawn(..)]
+    }
+
+    area = Rectangle { x: 0, y: 10, width: 1, height: 4 }
+    set_disk_fault(:slow(3s))
+    expect send("other mod", client.strike_area("bob", area)) == []
+    expect becomes_true(1m, () => marks_at(0, 10) == [])
+    expect send("mod", client.survey(area) + client.preview("bob", area))
+      is [:surveyed(0, [("bob", 3, 3, _, _)]), :previewed(3, [0, 0])]
+    set_disk_fault(:ok)
+  })
 }
 
 // ## PREVIEW
@@ -156,6 +228,8 @@ test "a strike of an area finishes unasked after a crash" {
     crash_and_restart()
 
     wait(10s)
+    expect send("mod", client.survey(Rectangle { x: 100, y: 100, width: 100, height: 100 }))
+      is [:surveyed(0, [("van", 6000, 6000, _, _)])]
     after = onlooker("after")
     expect after.count(9) == 6000
     for x in 125..175 {
@@ -189,7 +263,11 @@ test "a strike's line in the log gives its area, if it has one" {
 
 // Returns each kind of request about an area.
 fn requests(name: Str, area: Rectangle, span: Span = Span {}) -> List<List<u8>> {
-  [client.preview(name, area, span), client.strike_area(name, area, span)]
+  [
+    client.survey(area, span, after: name),
+    client.preview(name, area, span),
+    client.strike_area(name, area, span),
+  ]
 }
 
 fn expect_refused(connection: Str, asked: [List<u8>], reason: Str) {

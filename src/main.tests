@@ -625,6 +625,9 @@ fn seen_by_outsiders(world: Str, under: Str, over: Str) -> List<Message> {
     client.inspect(0, 0),
     client.inspect(63, 63),
     client.strike_everything("ann"),
+    client.survey(corner),
+    client.preview("ann", corner),
+    client.strike_area("ann", corner),
     client.enroll("ann"),
     client.check_paint(),
     client.fill(4, 0, 0, 1),  // The refusals come first, while the others' marks are on top.

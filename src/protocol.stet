@@ -9,6 +9,7 @@ import ./preview { Preview }
 import ./refusal { Refusal }
 import ./shapes { FillLimit, Shape }
 import ./strikes { Target }
+import ./survey { Query, Survey, Tally }
 import ./tile { Color, Revision }
 import ./view { HeldTile, TileUpdate }
 
@@ -26,6 +27,7 @@ pub type Request =
   | enroll(Name)
   | inspect(Point)
   | strike(Target)
+  | survey(Query)
   | preview(Target)
 
 pub type Reply =
@@ -37,6 +39,7 @@ pub type Reply =
   | enrolled(token: Text)
   | marks(List<Mark>)
   | struck(marks_removed: Int)
+  | surveyed(Survey)
   | previewed(Preview)
 
 // ## Requests
@@ -60,6 +63,7 @@ fn read_request(edit fields: Cursor) -> Request {
     0x10 => :enroll(read_name(edit fields))
     0x11 => :inspect(read_point(edit fields))
     0x12 => :strike(read_target(edit fields, whole_canvas))
+    0x13 => :survey(read_query(edit fields))
     0x14 => :preview(read_area_target(edit fields, max_preview_size))
     0x15 => :strike(read_area_target(edit fields, max_area_size))
     else => fail Refusal.malformed
@@ -105,9 +109,22 @@ fn read_area_target(edit fields: Cursor, max_size: Size) -> Target {
 }
 
 fn read_target(edit fields: Cursor, area: Area) -> Target {
+  (from, until) = read_span(edit fields)
+  Target { painter: read_name(edit fields), from, until, area }
+}
+
+fn read_query(edit fields: Cursor) -> Query {
+  area = read_area(edit fields, max_area_size)
+  (from, until) = read_span(edit fields)
+  after = read_text(edit fields)
+  if not after.is_empty() and Name.of(after) is none { fail Refusal.out_of_range }
+  Query { area, from, until, after }
+}
+
+fn read_span(edit fields: Cursor) -> (Moment, Moment) {
   (from, until) = (read_time(edit fields), read_time(edit fields))
   if from > until { fail Refusal.out_of_range }
-  Target { painter: read_name(edit fields), from, until, area }
+  (from, until)
 }
 
 fn read_time(edit fields: Cursor) -> Moment {
@@ -147,6 +164,10 @@ pub fn Reply.frame(self) -> List<u8> {
       for mark in marks { put_mark(edit body, mark) }
     })
     :struck(marks_removed) => frame(0x92, body => body.put_be64(u64(marks_removed)))
+    :surveyed(survey) => frame(0x93, body => {
+      body.push(u8(survey.first_left_out is not none))
+      for (painter, tally) in survey.tallies.pairs() { put_tally(edit body, painter, tally) }
+    })
     :previewed(preview) => frame(0x94, body => {
       body.put_be64(u64(preview.marks))
       put_colors(edit body, preview.colors)
@@ -188,6 +209,14 @@ fn put_mark(edit body: List<u8>, mark: Mark) {
   body.put_be64(u64(mark.time.ms()))
   body.push(mark.color)
   put_text(edit body, mark.painter)
+}
+
+fn put_tally(edit body: List<u8>, painter: Name, tally: Tally) {
+  body.put_be64(u64(tally.marks))
+  body.put_be32(u32(tally.showing))
+  body.put_be64(u64(tally.first.ms()))
+  body.put_be64(u64(tally.last.ms()))
+  put_text(edit body, painter)
 }
 
 fn put_tile_header(edit body: List<u8>, sent: TileUpdate) {

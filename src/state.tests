@@ -1,10 +1,11 @@
 // Compares the server's logic with a plain model that's written from the spec, over random runs.
 import sim
-import /test/support/client { Message, Rectangle, Screen, Span }
+import /test/support/client { Message, Rectangle, Screen, Span, Tally }
 import ./drawing
 import ./paint { Ration }
 import ./preview { Preview }
 import ./protocol { Reply }
+import ./survey { Survey }
 import ./view { View }
 
 // The runs stay in a small square around the place where four regions meet.
@@ -48,6 +49,19 @@ fn Model.packed_colors(self, area: Rectangle) -> List<u8> {
   }
 
   bytes
+}
+
+fn Model.survey(self, area: Rectangle, span: Span) -> List<Tally> {
+  var latest = Map<Place, Int>()
+  for i, mark in @marks { latest[mark.place] = i }
+  names.filter_map(name => {
+    theirs = List
+      .filled_by(@marks.size, i => i)
+      .filter(i => @marks[i].painter == name and @marks[i].is_in(area, span))
+    showing = theirs.count(i => latest.get(@marks[i].place) == i)
+    times = theirs.map(i => u64(@marks[i].ms))
+    some((copy name, u64(theirs.size), u32(showing), try times.min(), try times.max()))
+  })
 }
 
 fn Model.wait(edit self, ms: Int) {
@@ -110,6 +124,13 @@ fn received(reply: Reply) -> List<Message> {
   client.take_messages(edit input)
 }
 
+fn State.survey(self, request: [u8]) -> List<Message> {
+  :survey(query) = protocol.parse(request[2..]) else panic("not a survey")
+  var found = Survey(query)
+  for x in query.area.columns() { found = found.with_column(@history, x) }
+  received(:surveyed(found))
+}
+
 fn State.preview(self, request: [u8]) -> List<Message> {
   :preview(target) = protocol.parse(request[2..]) else panic("not a preview")
   columns = target.area.columns().map(x => Preview.of_column(@history, target, x))
@@ -155,6 +176,7 @@ type Action = dot | row | column | fill | strike | strike_area | wait
 fn anywhere() -> Int { low + Sim.below(high - low + 1) }
 
 fn clean_up(edit state: State, edit model: Model, painter: Str, area: Rectangle, span: Span) {
+  expect state.survey(client.survey(area, span)) == [:surveyed(0, model.survey(area, span))]
   count_before = model.marks.size
   model.marks.retain(mark => not (mark.painter == painter and mark.is_in(area, span)))
   count = count_before - model.marks.size

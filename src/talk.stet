@@ -20,6 +20,7 @@ import ./protocol { Reply, Request }
 import ./refusal { Refusal }
 import ./state { database, State }
 import ./strikes { Target }
+import ./survey { Query, Survey }
 import ./view { View }
 
 const max_inspected_marks = 100
@@ -220,6 +221,7 @@ fn Session.respond(
       id = begin_strike(@moderator(), target)
       :struck(@wait_for_strike(edit connection, id))
     }
+    :survey(query) => survey_area(@moderator(), query)
     :preview(target) => preview_strike(@moderator(), target)
   }
 }
@@ -292,6 +294,16 @@ fn inspect(_moderator: Moderator, point: Point) -> Reply {
   })
 
   :marks(marks)
+}
+
+fn survey_area(_moderator: Moderator, query: Query) -> Reply {
+  snapshot = database.state()
+  var found = Survey(query)
+  for x in query.area.columns() {
+    found = read_in_turn(snapshot, history => found.with_column(history, x))
+  }
+
+  :surveyed(found)
 }
 
 fn preview_strike(_moderator: Moderator, target: Target) -> Reply {

@@ -60,6 +60,10 @@ fn area_request(kind: u8, area: Rectangle, span: Span, name: Str) -> List<u8> {
   frame(concat([[kind], place, span.from.be_bytes(), span.until.be_bytes(), sized(name)]))
 }
 
+pub fn survey(area: Rectangle, span: Span = Span {}, after: Str = "") -> List<u8> {
+  area_request(0x13, area, span, after)
+}
+
 pub fn preview(painter: Str, area: Rectangle, span: Span = Span {}) -> List<u8> {
   area_request(0x14, area, span, painter)
 }
@@ -72,6 +76,9 @@ pub fn strike_area(painter: Str, area: Rectangle, span: Span = Span {}) -> List<
 
 pub data Mark { time: u64, color: u8, painter: Text }
 
+// A painter, their marks, how many of those are showing, and their first and last times.
+pub type Tally = (Text, u64, u32, u64, u64)
+
 pub type Message =
   | hello(capacity: Int, refill_ms: Int, epoch: u64)
   | ok
@@ -81,6 +88,7 @@ pub type Message =
   | enrolled(token: Text)
   | marks(List<Mark>)
   | struck(marks_removed: u64)
+  | surveyed(more: u8, tallies: List<Tally>)
   | previewed(marks: u64, packed_colors: List<u8>)
   | pixels(tile: TileVersion, base: u64, pixels: List<(Int, u8)>)
   | tile(tile: TileVersion, colors: List<u8>)
@@ -114,6 +122,7 @@ fn read_message(edit fields: Cursor) -> Message {
     0x90 => :enrolled(read_text(edit fields))
     0x91 => :marks(read_marks(edit fields))
     0x92 => :struck(fields.be64())
+    0x93 => :surveyed(fields.u8(), read_tallies(edit fields))
     0x94 => :previewed(fields.be64(), fields.bytes(fields.rest.size))
     0xa0 => :pixels(read_tile_version(edit fields), fields.be64(), read_pixels(edit fields))
     0xa1 => :tile(read_tile_version(edit fields), read_colors(edit fields))
@@ -137,6 +146,16 @@ fn read_marks(edit fields: Cursor) -> List<Mark> {
 
 fn read_tile_version(edit fields: Cursor) -> TileVersion {
   TileVersion { column: fields.be16(), row: fields.be16(), version: fields.be64() }
+}
+
+fn read_tallies(edit fields: Cursor) -> List<Tally> {
+  var tallies = List<Tally>()
+  while not fields.is_at_end() {
+    (marks, showing, first, last) = (fields.be64(), fields.be32(), fields.be64(), fields.be64())
+    tallies.push((read_text(edit fields), marks, showing, first, last))
+  }
+
+  tallies
 }
 
 fn read_pixels(edit fields: Cursor) -> List<(Int, u8)> {
