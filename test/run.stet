@@ -5,7 +5,7 @@ import net
 import settings
 import tasks
 import ./support/caller { Caller }
-import ./support/client { Rectangle }
+import ./support/client { Message, Rectangle }
 
 const moderator_token: Literal = "the-moderators-long-token"
 
@@ -65,6 +65,57 @@ fn try_largest_view_and_strike(port: net.Port) {
   )
 }
 
+// Sends a moderator's request, and has `painter` repeat a stroke until it's answered, up to ten
+// times. Returns the reply, and how many strokes were drawn.
+fn ask_while_drawing(
+  port: net.Port,
+  request: List<u8>,
+  edit painter: Caller,
+  stroke: List<u8>,
+) -> (Message, Int) {
+  var moderator = Caller(port, client.sign_in(moderator_token)), strokes = 0
+  moderator.socket.add(request)
+  while strokes < 10 and not moderator.has_input() {
+    check(painter.ask(stroke) is :drawn(..), "others can go on painting")
+    strokes += 1
+  }
+
+  (moderator.replies(1)[0], strokes)
+}
+
+// Bob's lines cross the whole area, so a reply that mixed two moments would have part of one.
+fn try_largest_areas(port: net.Port) {
+  area = Rectangle { x: 1000, y: 20_000, width: 2048, height: 2048 }
+  var van = new_painter(port, "van"), bob = new_painter(port, "bob")
+  van.draw(List.filled_by(32, i => client.line(9, 900, area.y + i, 3099, area.y + i)), 2200)
+  across = client.line(1, area.x, area.y, area.x + 2047, area.y)
+  bob.draw([across], 2048)
+
+  timed("three of the largest surveys and previews", () => {
+    var has_drawn_meanwhile = false
+    for _ in 0..3 {
+      (survey, strokes) = ask_while_drawing(port, client.survey(area), edit bob, across)
+      check(
+        survey is :surveyed(0, [("bob", marks, 2048, _, _), ("van", 65_536, 63_488, _, _)])
+          and marks % 2048 == 0,
+        "a survey describes one moment",
+      )
+      if strokes > 1 { has_drawn_meanwhile = true }
+      request = client.preview("bob", Rectangle { ..area, width: 256, height: 256 })
+      (preview, _) = ask_while_drawing(port, request, edit bob, across)
+      check(preview is :previewed(marks, _) and marks % 256 == 0, "a preview describes one moment")
+    }
+
+    check(has_drawn_meanwhile, "others paint during a survey")
+  })
+
+  timed("a strike of 65,536 marks in the largest area", () => {
+    request = client.strike_area("van", area)
+    (reply, strokes) = ask_while_drawing(port, request, edit bob, client.dot(1, area.x, area.y))
+    check(reply == :struck(65_536) and strokes > 1, "others paint while an area is struck")
+  })
+}
+
 fn try_crowd(port: net.Port) {
   area = Rectangle { x: 9000, y: 9000, width: 100, height: 100 }
   var viewers = List.filled_by(200, _ => Caller(port, client.watch(area)))
@@ -118,6 +169,7 @@ fn main() {
   with_server([], port => {
     try_largest_fill(port)
     try_largest_view_and_strike(port)
+    try_largest_areas(port)
     try_crowd(port)
   })
 

@@ -24,7 +24,7 @@ pub fn Caller.receive(edit self) -> List<Message> {
 }
 
 pub fn Caller.replies(edit self, count: Size) -> List<Message> {
-  var replies = List<Message>()
+  var replies = @screen.apply(client.take_messages(edit @input))
   while replies.size < count { replies.append(@receive()) }
   replies
 }
@@ -50,4 +50,10 @@ pub fn Caller.is_open(edit self) -> Bool {
     :ok(size) = Net.read_some(@socket, edit @input, 64 << 10) else return false
     if size == 0 { return true }
   }
+}
+
+// Whether the server has sent anything that's yet to be handled. It doesn't wait.
+pub fn Caller.has_input(edit self) -> Bool {
+  if not @is_open() { panic("the server closed a connection") }
+  not @input.is_empty()
 }
