@@ -165,6 +165,25 @@ test "a preview is at most 256 pixels each way" {
   })
 }
 
+test "many surveys and previews at once are all answered, each with all of a new line or none" {
+  set_time_limit(120s)
+  with_mural(_ => {
+    for i in 0..6 { connect_as("mod-{i}", moderator_token) }
+    both = client.survey(mural, after: "bob") + client.preview("van", mural)
+    (answers, _) = simulate(
+      only: [],
+      () => tasks.all(
+        () => tasks.map_index(6, i => send("mod-{i}", both)),
+        () => send("van", client.line(3, 30, 5, 39, 5)),
+      ),
+    )
+    for replies in answers {
+      expect replies is [:surveyed(0, [("van", surveyed, _, _, _)]), :previewed(previewed, _)]
+        and (surveyed, previewed) is (11, 11) | (11, 21) | (21, 21)
+    }
+  })
+}
+
 // ## STRIKE_AREA
 
 // Returns the colors where van's line was drawn.

@@ -8,6 +8,7 @@ import server/config
 import server/listener { Connection }
 import server/marks
 import server/rules
+import server/slots
 import server/store
 import ./drawing { Stroke }
 import ./geometry { Point, whole_canvas }
@@ -24,6 +25,9 @@ import ./survey { Query, Survey }
 import ./view { View }
 
 const max_inspected_marks = 100
+
+// Each survey or preview that's running adds to painters' waits, so any more wait in line.
+const max_running_reports = 4
 
 // How long a new caller has to sign in or watch.
 const time_to_decide = 10s
@@ -221,8 +225,8 @@ fn Session.respond(
       id = begin_strike(@moderator(), target)
       :struck(@wait_for_strike(edit connection, id))
     }
-    :survey(query) => survey_area(@moderator(), query)
-    :preview(target) => preview_strike(@moderator(), target)
+    :survey(query) => :surveyed(run_report(@moderator(), () => survey_area(query)))
+    :preview(target) => :previewed(run_report(@moderator(), () => preview_strike(target)))
   }
 }
 
@@ -296,24 +300,29 @@ fn inspect(_moderator: Moderator, point: Point) -> Reply {
   :marks(marks)
 }
 
-fn survey_area(_moderator: Moderator, query: Query) -> Reply {
+fn run_report<T: Owned, E>(_moderator: Moderator, report: fn() -> T fails E) -> T {
+  slots.run_when_free("reports", () => max_running_reports, forever, report)
+    else fail listener.EndReason.draining
+}
+
+fn survey_area(query: Query) -> Survey {
   snapshot = database.state()
   var found = Survey(query)
   for x in query.area.columns() {
     found = read_in_turn(snapshot, history => found.with_column(history, x))
   }
 
-  :surveyed(found)
+  found
 }
 
-fn preview_strike(_moderator: Moderator, target: Target) -> Reply {
+fn preview_strike(target: Target) -> Preview {
   snapshot = database.state()
   if not snapshot.painters.has(target.painter) { fail Refusal.no_such_painter }
   columns = target.area.columns().map(x => {
     read_in_turn(snapshot, history => Preview.of_column(history, target, x))
   })
 
-  :previewed(Preview.join(target.area, columns))
+  Preview.join(target.area, columns)
 }
 
 // Makes one of a request's many reads. The store lets other tasks run during a long read, but ends
