@@ -67,6 +67,14 @@ pub const whole_canvas = Area {
 
 // Returns none if the rectangle is empty, is too large, or goes past the edge of the canvas.
 pub fn Area.of(corner: Point, width: u16, height: u16, max_size: Size) -> Area? {
+  // It has exactly the pixels that were asked for.
+  claim if result is some(area) {
+    every point: Point {
+      area.has(point)
+        == (corner.x <= point.x < corner.x + width and corner.y <= point.y < corner.y + height)
+    }
+  }
+
   if not (1 <= width <= max_size and 1 <= height <= max_size) { return none }
   Area { first: corner, last: try Point.of(corner.x + width - 1, corner.y + height - 1) }
 }

@@ -79,7 +79,7 @@ pub StrikeIndexes is store.Indexes<Text, Strike> {
 pub fn begin(edit state: State, id: Str, moderator: Str, target: Target, now: Moment) {
   claim if (old state).is_consistent() { state.is_consistent() }
 
-  // It covers the marks that the painter has made in the span so far, and no later ones.
+  // It covers the marks that the painter has made in the area and span so far, and no later ones.
   claim state.strikes.row(id) is some(order)
     and order.target == target
     and order.last_revision == state.picture.revision()
@@ -137,6 +137,18 @@ pub fn run_batch(edit state: State, id: Str, batch_size: BatchSize = pixels_per_
     }
   }
 
+  // It never removes a mark or changes a pixel outside its area.
+  claim if (old state).strikes.row(id) is some(order) {
+    every point: Point {
+      if not order.target.area.has(point) {
+        state.picture.color_at(point) == (old state).picture.color_at(point)
+          and every at: Revision {
+            state.history.mark(point, at) == (old state).history.mark(point, at)
+          }
+      }
+    }
+  }
+
   var strike = find(state, id)
   uncovered = strike.remove_batch(edit state.history, batch_size)
 
@@ -166,10 +178,11 @@ spec fn differs_only_on(points: [Point], before: History, after: History) -> Boo
   }
 }
 
-// Removes the next strokes, and returns the pixel of each of their marks. The oldest go first, so
-// that viewers aren't shown struck marks that had been covered.
+// Removes the next strokes' marks from the area, and returns the pixel of each. The oldest go
+// first, so that viewers aren't shown struck marks that had been covered.
 fn Strike.remove_batch(edit self, edit history: History, batch_size: BatchSize) -> List<Point> {
   claim differs_only_on(result, old history, history)
+  claim every point in result { @target.area.has(point) }
   claim every last: Int {
     if (old history).is_valid(last) and (old self).has_missed_nothing(old history) {
       history.is_valid(last)

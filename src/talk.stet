@@ -173,12 +173,16 @@ fn Session.respond(
   setup: Setup,
   request: Request,
 ) -> Reply {
-  // Only a moderator can strike, make a token or read a pixel's marks, or is sent the answers.
+  // Only a moderator can strike, make a token or read any marks, or is sent the answers.
   spec is_moderator = old @role is :moderator(_)
   claim before strikes.begin(_, _, _, _, _) { is_moderator }
   claim before Painters.enroll(_, _, _, _, _) { is_moderator }
   claim before History.latest_marks(_, _, _) { is_moderator }
-  claim if succeeds and result is :struck(_) | :enrolled(_) | :marks(_) { is_moderator }
+  claim before History.marks_in_column(_, _, _) { is_moderator }
+  claim if succeeds
+      and result is :struck(_) | :enrolled(_) | :marks(_) | :surveyed(_) | :previewed(_) {
+    is_moderator
+  }
 
   // What's drawn or struck is what was asked for, and a caller only draws under their own badge.
   claim before strikes.begin(_, _, _, target, _) { request == :strike(target) }
