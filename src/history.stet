@@ -7,6 +7,9 @@ import ./tile { blank, Color, Revision }
 // A stroke is one dot, line or fill. It leaves the same mark on each pixel that it covers.
 pub data Mark { painter: Name, time: Moment, color: Color }
 
+// A mark's pixel, and the revision that showed it.
+pub type MarkKey = (Point, Revision)
+
 // A stroke's painter, its time, and the revision that showed it.
 pub type StrokeKey = (Name, Moment, Revision)
 
@@ -206,9 +209,9 @@ pub fn History.strokes_between(
 
 // The store describes a walk's bounds by `follows` and `covers`. These lemmas turn those into
 // comparisons.
-spec fn follows(bound: store.Prefix<StrokeKey>, key: StrokeKey) -> Bool { bound.follows(key) }
+spec fn follows<K: store.SavedKey>(bound: store.Prefix<K>, key: K) -> Bool { bound.follows(key) }
 
-spec fn covers(bound: store.Prefix<StrokeKey>, key: StrokeKey) -> Bool { bound.covers(key) }
+spec fn covers<K: store.SavedKey>(bound: store.Prefix<K>, key: K) -> Bool { bound.covers(key) }
 
 proof fn time_bounds_keys(painter: Name, time: Moment, key: StrokeKey) {
   claim covers(painter, key) == (key.0 == painter)
@@ -221,6 +224,11 @@ proof fn key_bounds_keys(bound: StrokeKey, key: StrokeKey) {
   claim covers(bound, key) == (key == bound)
 }
 
+proof fn point_bounds_keys(point: Point, key: MarkKey) {
+  claim follows(point, key) == (key.0 < point)
+  claim covers(point, key) == (key.0 == point)
+}
+
 // Returns up to `count` of a pixel's marks, with the latest first.
 pub fn History.latest_marks(self, point: Point, count: Size) -> List<Mark> {
   @marks.all().under(point).reversed().limit(count).values()
@@ -231,8 +239,26 @@ pub fn History.marks_in_column(
   self,
   area: Area,
   x: Coordinate,
-) -> store.Iter<(Point, Revision), Mark, store.OnDisk> {
-  @marks.all().from(Point { x, y: area.first.y }).through(Point { x, y: area.last.y })
+) -> store.Iter<MarkKey, Mark, store.OnDisk> {
+  claim every key: MarkKey {
+    result.plan.rows.get(key)
+      == if key.0.x == x and area.first.y <= key.0.y <= area.last.y {
+        @mark(key.0, key.1)
+      } else {
+        none
+      }
+  }
+
+  (top, bottom) = (Point { x, y: area.first.y }, Point { x, y: area.last.y })
+  column = @marks.all().from(top).through(bottom)
+  prove every key: MarkKey {
+    column.plan.rows.get(key) == if top <= key.0 <= bottom { @marks.row(key) } else { none }
+  } by {
+    point_bounds_keys(top, key)
+    point_bounds_keys(bottom, key)
+  }
+
+  column
 }
 
 pub spec fn History.has_no_mark_after(self, point: Point, revision: Int) -> Bool {

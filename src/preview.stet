@@ -1,20 +1,82 @@
 // Works out what striking an area would do, a column of pixels at a time.
-import ./geometry { Area, Coordinate }
+import ./geometry { Area, Coordinate, Point }
 import ./history { History }
-import ./strikes { Target }
-import ./tile { blank, Color }
+import ./state { State }
+import ./strikes { Strike, Target }
+import ./tile { blank, Color, Revision }
 
 // How many marks the strike would remove, and the colors that it would leave, in reading order.
 pub data Preview { marks: Int, colors: List<Color> }
 
+spec fn is_spared(history: History, target: Target, point: Point, at: Revision) -> Bool {
+  history.mark(point, at) is some(mark) and not target.covers(point, mark)
+}
+
+// Whether `color` is that of the pixel's latest mark that's spared, or is blank if none is.
+spec fn would_show(history: History, target: Target, point: Point, color: Color) -> Bool {
+  (color == blank and every at: Revision { not is_spared(history, target, point, at) })
+    or any top: Revision {
+      is_spared(history, target, point, top)
+        and history.mark(point, top)?.color == color
+        and every at: Revision { at <= top or not is_spared(history, target, point, at) }
+    }
+}
+
+spec fn Preview.is_of_column(self, history: History, target: Target, x: Int) -> Bool {
+  @colors.size == target.area.height() and every point: Point {
+    if point.x == x and target.area.has(point) {
+      would_show(history, target, point, @colors[point.y - target.area.first.y])
+    }
+  }
+}
+
+spec fn Preview.color_at(self, area: Area, point: Point) -> Color? {
+  @colors.get((point.y - area.first.y) * area.width() + point.x - area.first.x)
+}
+
+spec fn Preview.is_of(self, history: History, target: Target) -> Bool {
+  every point: Point {
+    if target.area.has(point) {
+      @color_at(target.area, point) is some(color) and would_show(history, target, point, color)
+    }
+  }
+}
+
 pub fn Preview.of_column(history: History, target: Target, x: Coordinate) -> Preview {
+  claim result.is_of_column(history, target, x)
+
   var marks = 0, colors = List.filled(target.area.height(), blank)
+
+  // the latest spared mark that each pixel has had so far
+  spec var tops = SpecMap<Point, Revision>()
   for row in history.marks_in_column(target.area, x) {
+    invariant every pixel: Point {
+      if pixel.x == x and target.area.has(pixel) {
+        match tops.get(pixel) {
+          none => colors[pixel.y - target.area.first.y] == blank
+          some(top) => {
+            is_spared(history, target, pixel, top)
+              and history.mark(pixel, top)?.color == colors[pixel.y - target.area.first.y]
+          }
+        }
+      }
+    }
+
+    invariant every pixel: Point {
+      every at: Revision {
+        if pixel.x == x and target.area.has(pixel) and is_spared(history, target, pixel, at) {
+          (_rest.rows_left().get((pixel, at)) is none)
+            == (tops.get(pixel) is some(top) and at <= top)
+        }
+      }
+    }
+
     (point, mark) = (row.key().0, row.value())
     if target.covers(point, mark) {
       marks += 1
     } else {
       colors[point.y - target.area.first.y] = mark.color
+      spec tops = tops.with_entry(point, row.key().1)
     }
   }
 
@@ -23,9 +85,32 @@ pub fn Preview.of_column(history: History, target: Target, x: Coordinate) -> Pre
 
 // Puts the previews of an area's columns side by side.
 pub fn Preview.join(area: Area, columns: [Preview]) -> Preview {
+  claim every history: History {
+    every target: Target {
+      if target.area == area
+          and columns.size == area.width()
+          and (every i in 0..columns.size {
+            columns[i].is_of_column(history, target, area.first.x + i)
+          }) {
+        result.is_of(history, target)
+      }
+    }
+  }
+
   width = area.width()
   Preview {
     marks: columns.sum(column => column.marks),
     colors: List.filled_by(width * area.height(), i => columns[i % width].colors[i / width]),
+  }
+}
+
+// If nothing else is painted or struck in between, a strike leaves just what its preview showed.
+pub proof fn comes_true(preview: Preview, before: State, order: Strike, after: State) {
+  require before.is_consistent(), after.is_consistent(), order.is_all_that_happened(before, after)
+  require preview.is_of(before.history, order.target)
+  claim every point: Point {
+    if order.target.area.has(point) {
+      preview.color_at(order.target.area, point) == after.picture.color_at(point)
+    }
   }
 }

@@ -170,6 +170,24 @@ pub spec fn Strike.explains(self, before: History, after: History) -> Bool {
   }
 }
 
+// What holds of each batch holds of any number of them.
+pub proof fn batches_add_up(order: Strike, first: History, second: History, third: History) {
+  require order.explains(first, second), order.explains(second, third)
+  claim order.explains(first, third)
+}
+
+// Whether this strike was begun on `before` and has finished in `after`, with nothing else painted
+// or struck. These are what `begin`, `run_batch` and `outcome` claim.
+pub spec fn Strike.is_all_that_happened(self, before: State, after: State) -> Bool {
+  @last_revision == before.picture.revision()
+    and @explains(before.history, after.history)
+    and every point: Point {
+      every at: Revision {
+        if after.history.mark(point, at) is some(mark) { not @covers(point, mark, at) }
+      }
+    }
+}
+
 spec fn differs_only_on(points: [Point], before: History, after: History) -> Bool {
   every point: Point {
     every at: Revision {
