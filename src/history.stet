@@ -31,6 +31,15 @@ pub spec fn History.mark(self, point: Point, revision: Revision) -> Mark? {
   @marks.row((point, revision))
 }
 
+pub spec fn History.mark_count(self) -> Int { @marks.count_in(:all) }
+
+pub spec fn History.mark_keys(self) -> [MarkKey] {
+  claim result.size == @mark_count() and result.all_distinct(key => key)
+  claim every key: MarkKey { result.has(key) == (@mark(key.0, key.1) is not none) }
+
+  @marks.contents().keys()
+}
+
 pub spec fn History.footprint(self, key: StrokeKey) -> List<Point>? { @strokes.row(key)?.points }
 
 // Whether this is `before` with one more stroke, which left `mark` on each of `points`.
@@ -104,17 +113,25 @@ pub fn History.remove_marks(edit self, key: StrokeKey, area: Area) -> List<Point
     }
   }
 
+  claim @mark_count() == (old self).mark_count() - result.size
+
   footprint = @strokes.get(key) else panic("the stroke was just listed")
   (_, _, revision) = key
-  var removed = List<Point>()
-  for point in footprint.points {
-    if area.has(point) and @marks.has((point, revision)) {
+  var removed = List<Point>(), is_gone = true
+  for done, point in footprint.points {
+    invariant @mark_count() == (old self).mark_count() - removed.size
+    invariant every i in 0..done {
+      if is_gone or area.has(footprint.points[i]) { @mark(footprint.points[i], revision) is none }
+    }
+
+    if not area.has(point) {
+      is_gone = is_gone and not @marks.has((point, revision))
+    } else if @marks.has((point, revision)) {
       @marks.remove((point, revision))
       removed.push(point)
     }
   }
 
-  is_gone = footprint.points.all(point => area.has(point) or not @marks.has((point, revision)))
   if is_gone { @strokes.remove(key) }
   removed
 }

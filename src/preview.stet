@@ -1,6 +1,7 @@
 // Works out what striking an area would do, a column of pixels at a time.
+import ./counts { covered, covered_among, covered_left_of }
 import ./geometry { Area, Coordinate, Point }
-import ./history { History }
+import ./history { History, MarkKey }
 import ./state { State }
 import ./strikes { Strike, Target }
 import ./tile { blank, Color, Revision }
@@ -23,10 +24,18 @@ spec fn would_show(history: History, target: Target, point: Point, color: Color)
 }
 
 spec fn Preview.is_of_column(self, history: History, target: Target, x: Int) -> Bool {
-  @colors.size == target.area.height() and every point: Point {
-    if point.x == x and target.area.has(point) {
-      would_show(history, target, point, @colors[point.y - target.area.first.y])
+  @marks == covered_left_of(history, target, x + 1) - covered_left_of(history, target, x)
+    and @colors.size == target.area.height()
+    and every point: Point {
+      if point.x == x and target.area.has(point) {
+        would_show(history, target, point, @colors[point.y - target.area.first.y])
+      }
     }
+}
+
+spec fn are_columns_of(columns: [Preview], history: History, target: Target) -> Bool {
+  every i in 0..columns.size {
+    columns[i].is_of_column(history, target, target.area.first.x + i)
   }
 }
 
@@ -35,7 +44,7 @@ spec fn Preview.color_at(self, area: Area, point: Point) -> Color? {
 }
 
 spec fn Preview.is_of(self, history: History, target: Target) -> Bool {
-  every point: Point {
+  @marks == covered(history, target) and every point: Point {
     if target.area.has(point) {
       @color_at(target.area, point) is some(color) and would_show(history, target, point, color)
     }
@@ -49,7 +58,10 @@ pub fn Preview.of_column(history: History, target: Target, x: Coordinate) -> Pre
 
   // the latest spared mark that each pixel has had so far
   spec var tops = SpecMap<Point, Revision>()
+  spec var walked: List<MarkKey> = []
   for row in history.marks_in_column(target.area, x) {
+    invariant marks == covered_among(history, target, walked)
+    invariant counts.has_walked(walked, _rest.plan.rows, _rest.rows_left())
     invariant every pixel: Point {
       if pixel.x == x and target.area.has(pixel) {
         match tops.get(pixel) {
@@ -71,6 +83,7 @@ pub fn Preview.of_column(history: History, target: Target, x: Coordinate) -> Pre
       }
     }
 
+    spec walked = walked + [row.key()]
     (point, mark) = (row.key().0, row.value())
     if target.covers(point, mark) {
       marks += 1
@@ -80,6 +93,7 @@ pub fn Preview.of_column(history: History, target: Target, x: Coordinate) -> Pre
     }
   }
 
+  proof counts.columns_add_up(history, target, x, walked)
   Preview { marks, colors }
 }
 
@@ -89,12 +103,21 @@ pub fn Preview.join(area: Area, columns: [Preview]) -> Preview {
     every target: Target {
       if target.area == area
           and columns.size == area.width()
-          and (every i in 0..columns.size {
-            columns[i].is_of_column(history, target, area.first.x + i)
-          }) {
+          and are_columns_of(columns, history, target) {
         result.is_of(history, target)
       }
     }
+  }
+
+  prove every history: History {
+    every target: Target {
+      if are_columns_of(columns, history, target) {
+        columns.sum(column => column.marks)
+          == covered_left_of(history, target, target.area.first.x + columns.size)
+      }
+    }
+  } by {
+    marks_add_up(columns, history, target)
   }
 
   width = area.width()
@@ -102,6 +125,14 @@ pub fn Preview.join(area: Area, columns: [Preview]) -> Preview {
     marks: columns.sum(column => column.marks),
     colors: List.filled_by(width * area.height(), i => columns[i % width].colors[i / width]),
   }
+}
+
+proof fn marks_add_up(columns: [Preview], history: History, target: Target) {
+  require are_columns_of(columns, history, target)
+  claim columns.sum(column => column.marks)
+    == covered_left_of(history, target, target.area.first.x + columns.size)
+
+  if not columns.is_empty() { marks_add_up(columns[..columns.size - 1], history, target) }
 }
 
 // If nothing else is painted or struck in between, a strike leaves just what its preview showed.
@@ -113,4 +144,8 @@ pub proof fn comes_true(preview: Preview, before: State, order: Strike, after: S
       preview.color_at(order.target.area, point) == after.picture.color_at(point)
     }
   }
+
+  claim preview.marks == before.history.mark_count() - after.history.mark_count()
+
+  counts.all_are_removed(before, order, after)
 }

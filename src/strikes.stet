@@ -83,6 +83,7 @@ pub fn begin(edit state: State, id: Str, moderator: Str, target: Target, now: Mo
   claim state.strikes.row(id) is some(order)
     and order.target == target
     and order.last_revision == state.picture.revision()
+    and order.marks_removed == 0
 
   last_revision = state.picture.revision()
   state.strikes.insert(id, Strike { moderator, target, last_revision, under_way_since: now })
@@ -95,6 +96,8 @@ pub fn unfinished(state: State) -> List<Text> {
 
 // Returns how many marks a strike removed, or none if it isn't finished.
 pub fn outcome(state: State, id: Str) -> Int? {
+  claim result is none or result == state.strikes.row(id)?.marks_removed
+
   // Once a strike is said to be finished, none of the marks that it covers is left.
   claim if state.is_consistent() and result is not none {
     state.strikes.row(id) is some(order) and every point: Point {
@@ -149,6 +152,13 @@ pub fn run_batch(edit state: State, id: Str, batch_size: BatchSize = pixels_per_
     }
   }
 
+  // It counts just the marks that it removes, so strikes that overlap never count one twice.
+  claim if (old state).strikes.row(id) is some(order) {
+    state.strikes.row(id) is some(updated)
+      and updated.marks_removed - order.marks_removed
+        == (old state).history.mark_count() - state.history.mark_count()
+  }
+
   var strike = find(state, id)
   uncovered = strike.remove_batch(edit state.history, batch_size)
 
@@ -201,6 +211,7 @@ spec fn differs_only_on(points: [Point], before: History, after: History) -> Boo
 fn Strike.remove_batch(edit self, edit history: History, batch_size: BatchSize) -> List<Point> {
   claim differs_only_on(result, old history, history)
   claim every point in result { @target.area.has(point) }
+  claim @marks_removed + history.mark_count() == old @marks_removed + (old history).mark_count()
   claim every last: Int {
     if (old history).is_valid(last) and (old self).has_missed_nothing(old history) {
       history.is_valid(last)
