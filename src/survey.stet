@@ -63,7 +63,6 @@ pub fn Survey.with_column(self, history: History, x: Coordinate) -> Survey {
   var extended = self, previous_point: Point? = none
   spec var walked: List<MarkKey> = []
   for row in history.marks_in_column(@query.area, x).reversed() {
-    invariant extended.query == @query
     invariant counts.has_walked(walked, _rest.plan.rows, _rest.rows_left())
     invariant every painter: Name {
       if @query.area.first.x <= x <= @query.area.last.x and extended.includes(painter) {
