@@ -22,6 +22,8 @@ None.
 - Anyone may watch, but only a moderator enrolls a painter, since a new name is a new allowance.
 - A fill with more pixels than the caller's limit is refused, and not clipped.
 - A strike can't be undone.
+- Four surveys or previews run at a time, and any more wait their turn. The moderator's own view is brought up to date just before the reply, and not meanwhile.
+- A long survey or preview gets `try_later` if the store can't keep its moment, as may happen while it compacts its files or the disk is nearly full.
 - Onlookers may see which pixels a strike changed, trace its shape and guess its size, but never get a name.
 - A strike gives no paint back, and doesn't ban. To lock a vandal out, enroll their name again and keep the new token.
 - Marks that others made stay as they are, even where a struck line was what bounded their fill.

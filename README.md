@@ -1,6 +1,6 @@
 # Community Pixel Canvas
 
-A TCP server for one shared picture, 65,536 pixels each way, in 16 colors. Anyone can watch a rectangle of it. Painters send dots, lines and flood fills, and pay for each pixel from an allowance that slowly refills. Moderators enroll painters, see who painted a pixel, and strike a vandal's work over a span of time. [PROTOCOL.md](PROTOCOL.md) describes the binary protocol.
+A TCP server for one shared picture, 65,536 pixels each way, in 16 colors. Anyone can watch a rectangle of it. Painters send dots, lines and flood fills, and pay for each pixel from an allowance that slowly refills. Moderators enroll painters, see who painted a pixel or an area, and strike a vandal's work over a span of time. A strike covers the whole canvas, or just one area, which they can preview first. [PROTOCOL.md](PROTOCOL.md) describes the binary protocol.
 
 ## Running it
 
@@ -47,6 +47,8 @@ The server has room for a connection for each MiB of its memory limit (`STET_MEM
 - A connection that's neither signed in nor watching after 10 seconds is closed.
 - A painter's token may be signed in on 8 connections at once. A moderator's has no limit.
 
+**On a busy server, moderators should stay signed in and watching.** No room is kept for them alone, so painters can take all that onlookers leave, and a silent connection is only kept open if it's watching. Replacing a painter's token doesn't close their connections.
+
 There's no limit by address. A flood of new connections can still fill the server, and is for a proxy or a firewall to stop.
 
 ## What's proved
@@ -69,7 +71,14 @@ The proofs take the store library's word for what its tables do. They start from
 
 **Strikes:**
 - A strike removes only its painter's marks, from its span, that were made before it began. So it never changes a pixel whose latest mark is someone else's.
-- Each batch finishes the strike or deals with another of the strokes that it covers, so a vandal can't keep it going by painting more. By the time that the moderator is sent STRUCK, none of those marks is left.
+- It never removes a mark or changes a pixel outside its area.
+- Each batch adds to its strike's count just the marks that it removes, so none is counted twice.
+- Each batch finishes the strike or deals with another of the strokes that its painter had made when it began, so a vandal can't keep it going by painting more. By the time that the moderator is sent STRUCK, none of the marks that it covers is left.
+
+**Surveys and previews:**
+- If nothing else is painted or struck in between, a strike leaves exactly the colors that its preview showed, and removes the number of marks that both the preview and a survey gave.
+- A survey lists at most 100 painters. It misses nobody after `after` who has marks in its area and span, unless it lists 100 earlier names.
+- These are proved of each step: reading a column of pixels, putting the columns together, and running a batch. That a request reads every column, all from one moment, is only tested.
 
 **Viewers,** if they list their tiles truthfully:
 - An update brings the viewer's copy of a tile fully up to date, however old it is, and is the smaller of the changed pixels and the whole tile.
@@ -78,7 +87,7 @@ The proofs take the store library's word for what its tables do. They start from
 - These are proved of each step: starting a view, finding its stale regions, catching one up and recording that. That a connection takes the steps in order is only tested.
 
 **Roles and secrets:**
-- Only a connection that's signed in as a moderator can strike, enroll or inspect. A role only comes from a token: one with the painter's saved hash, or one that the library accepts as a moderator's.
+- Only a connection that's signed in as a moderator can strike, enroll, inspect, survey or preview. A role only comes from a token: one with the painter's saved hash, or one that the library accepts as a moderator's.
 - The answer to CHECK_PAINT or a stroke, even a refusal, is the same whatever the history and whatever another painter's token is.
 - A stroke leaves each tile the same whoever draws it, and updates are made from the picture alone. This says nothing of timing, or of what a strike shows (NOTES.md).
 
@@ -93,13 +102,15 @@ The proofs take the store library's word for what its tables do. They start from
 
 - That the limits go by the server's real room, and that a place is given back when its connection signs in or ends. Random crowds are compared with a plain model.
 - The 10 seconds, and that a moderator really gets in past a full audience.
-- The bytes on the wire, the count in STRUCK, and the list that INSPECT gives.
-- That the index finds the changed tiles, and that a connection sends its updates promptly and before each reply. Random runs compare strokes, strikes and viewers with a plain model, and have a viewer pan and drop tiles while updates are on their way. Other tests have one stop reading while others paint and strike.
+- The bytes on the wire, the list that INSPECT gives, and a survey's `more`, `showing` and times.
+- That the index finds the changed tiles, and that a connection sends its updates promptly and before each reply. Random runs compare strokes, strikes, surveys, previews and viewers with a plain model, and have a viewer pan and drop tiles while updates are on their way. Other tests have one stop reading while others paint and strike.
 - That nothing else tells an outsider a secret. One scene is played with different painters and tokens, and a visitor and a painter have to be sent the same. Another looks for tokens in the log and on the disk.
-- Callers who act at the same time.
+- Callers who act at the same time, and that others can paint during a large survey or strike.
 - That confirmed work survives crashes, power failures and a bad disk, and that a strike's batches are run to the end, even after an interruption, on a full disk or with the clock set back.
 
 test/run.stet sends the largest requests to the built server. It serves on one core. When we measured it, the largest fill took 20 ms and the largest view 50 ms. A strike of a million marks took 25 to 60 s and about 100 MB, and other painters waited 50 to 400 ms a stroke meanwhile. A painter who sent refused fills on all 8 connections slowed another's dots to 5 ms each. Beside 11,202 onlookers, a moderator connected, signed in and had an empty strike answered in 50 ms.
+
+A survey of two million marks took 1 to 2 s, and other painters waited under 30 ms a stroke, or up to 120 ms beside 40 such surveys. The largest preview took 40 ms, with a mark on every pixel. Striking a million marks from an area took 55 s, with waits of about 50 ms. It reads all of the painter's strokes in the span, so a short span is quicker. A strike of either kind that emptied a solid block of a million marks, right beside others, held painters up once for 2 to 3 s, in the store's own work.
 
 ## The code
 
@@ -109,6 +120,8 @@ test/run.stet sends the largest requests to the built server. It serves on one c
 | places | Limits the onlookers' connections, and each painter's |
 | striker | Runs the strikes' batches in the background |
 | drawing, strikes, view | Painting, striking and watching, with no waits |
+| survey, preview | Who painted an area, and what striking it would leave |
 | state, painters, picture, history | The saved tables. Tiles and marks are on disk |
 | geometry, shapes, paint, tile | Places, lines and fills, allowances, and one tile |
+| counts | Proofs about how many marks a strike covers. It never runs |
 | secrets | Proofs that replies keep the secrets. It never runs |

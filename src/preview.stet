@@ -56,7 +56,7 @@ pub fn Preview.of_column(history: History, target: Target, x: Coordinate) -> Pre
 
   var marks = 0, colors = List.filled(target.area.height(), blank)
 
-  // the latest spared mark that each pixel has had so far
+  // `tops` has the latest spared mark that the walk has met at each pixel.
   spec var tops = SpecMap<Point, Revision>()
   spec var walked: List<MarkKey> = []
   for row in history.marks_in_column(target.area, x) {
