@@ -6,7 +6,7 @@ import server/scenarios {
 import /test/support/client { Rectangle, Screen, Span, Tally }
 import ./main
 import ./scenes {
-  connect, connect_as, enroll, join, look, marks_at, moderator_token, receive, send,
+  connect, connect_as, enroll, join, look, marks_at, moderator_token, receive, send, send_and_await,
 }
 
 with scenarios
@@ -173,7 +173,7 @@ test "many surveys and previews at once are all answered, each with all of a new
     (answers, _) = simulate(
       only: [],
       () => tasks.all(
-        () => tasks.map_index(6, i => send("mod-{i}", both)),
+        () => tasks.map_index(6, i => send_and_await("mod-{i}", both, count: 2)),
         () => send("van", client.line(3, 30, 5, 39, 5)),
       ),
     )

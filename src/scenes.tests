@@ -1,13 +1,23 @@
 // Helpers for the tests that run the real main on a simulated network, disk and clock.
-import server/scenarios { write_bytes }
+import server/scenarios { Reply, write_bytes, write_bytes_until }
 import /test/support/client { Message }
 
 pub const moderator_token = "the-moderators-long-token"
 
-// Sends bytes on the named connection, which stays open, and returns the messages that arrive.
-pub fn send(connection: Str, bytes: [u8]) -> List<Message> {
-  var input = copy write_bytes(connection, bytes, 2s).bytes()
+fn messages_in(reply: Reply) -> List<Message> {
+  var input = copy reply.bytes()
   client.take_messages(edit input)
+}
+
+// Sends bytes on the named connection, which stays open, and returns the messages that arrive
+// before a pause of 100 ms.
+pub fn send(connection: Str, bytes: [u8]) -> List<Message> {
+  messages_in(write_bytes(connection, bytes, 2s))
+}
+
+// Like `send`, but reads on through pauses until `count` messages have arrived.
+pub fn send_and_await(connection: Str, bytes: [u8], count: Size) -> List<Message> {
+  messages_in(write_bytes_until(connection, bytes, 2s, reply => messages_in(reply).size >= count))
 }
 
 pub fn receive(connection: Str) -> List<Message> { send(connection, []) }
@@ -16,8 +26,7 @@ pub fn receive(connection: Str) -> List<Message> { send(connection, []) }
 pub fn send_last(connection: Str, bytes: [u8]) -> List<Message> {
   reply = write_bytes(connection, bytes, 2s)
   expect reply.is_closed()
-  var input = copy reply.bytes()
-  client.take_messages(edit input)
+  messages_in(reply)
 }
 
 pub fn connect(connection: Str) { expect send(connection, client.greeting) is [:hello(..)] }
