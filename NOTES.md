@@ -1,7 +1,7 @@
 # Notes
 
 ## Open questions about the spec
-None.
+- **Should UNDO ever override rule 3?** The ticket has each of the stroke's pixels go back to the color that it had just before the stroke. That would cover up anything painted there since, and would bring back a color that has since been struck or undone. So on those pixels rule 3 wins: UNDO removes the stroke's marks, and each pixel shows its latest surviving mark. On all others the two agree.
 
 ## Rules that must always hold
 1. Nobody spends more paint than they have, and once a painter is enrolled, only time gives them more.
@@ -16,23 +16,27 @@ None.
 10. Onlookers never hold more than three quarters of the connections, nor a painter's token more than 8, even if callers ask at the same moment.
 11. A place is never lost: once callers have gone, as many can come again.
 12. Striking an area never removes a mark or changes a pixel outside it, and leaves none of the marks that it covers.
-13. If nothing else is painted or struck in between, STRIKE_AREA leaves exactly the picture that PREVIEW showed, and removes the number of marks that both PREVIEW and SURVEY gave.
+13. If nothing else is painted, undone or struck in between, STRIKE_AREA leaves exactly the picture that PREVIEW showed, and removes the number of marks that both PREVIEW and SURVEY gave.
+14. A stroke is taken back whole or not at all, even in a crash, and only by its own painter.
+15. UNDO never changes how much paint anyone has.
 
 ## Other rules
 - Anyone may watch, but only a moderator enrolls a painter, since a new name is a new allowance.
 - A fill with more pixels than the caller's limit is refused, and not clipped.
 - A strike can't be undone.
+- A stroke that got `unconfirmed` wasn't accepted, even if it turns out to be saved. So UNDO takes back the one before it. An UNDO that got `unconfirmed` can safely be sent again.
+- Marks that are undone while a strike is under way aren't counted in its STRUCK.
 - Four surveys or previews run at a time, and any more wait their turn. The moderator's own view is brought up to date just before the reply, and not meanwhile.
 - A long survey or preview gets `try_later` if the store can't keep its moment, as may happen while it compacts its files or the disk is nearly full.
 - Onlookers may see which pixels a strike changed, trace its shape and guess its size, but never get a name.
 - A strike gives no paint back, and doesn't ban. To lock a vandal out, enroll their name again and keep the new token.
-- Marks that others made stay as they are, even where a struck line was what bounded their fill.
+- Marks that others made stay as they are, even where a struck or undone line was what bounded their fill.
 - A pixel that changed and then changed back still counts as changed, in an update and in its size.
 - If the server's clock is set back, a painter's paint doesn't refill until it reaches the time of their last stroke again, even if the clock had been fast. A strike doesn't wait for the clock.
 - A frame is refused for its first fault. So one with a field that's out of range gets `out_of_range`, and keeps its connection, even if it's also the wrong size.
-- On a full disk, strokes are refused, but enrolling and striking work while the store's reserve lasts.
+- On a full disk, strokes and UNDO are refused, but enrolling and striking work while the store's reserve lasts.
 - No room is kept for moderators alone. They share with painters the quarter that onlookers leave.
-- Replacing a token doesn't close its connections. They count as signed in, and can watch, until they send a stroke or CHECK_PAINT.
+- Replacing a token doesn't close its connections. They count as signed in, and can watch, until they send a stroke, UNDO or CHECK_PAINT.
 - A caller whose WATCH or SIGN_IN is refused gets no more than their first 10 seconds.
 - A client that reads none of what it's being sent for a minute is disconnected.
-- History is kept until it's struck, so the data folder keeps growing, by roughly 100 bytes a mark, and over 1 KB for each tile that's painted on.
+- History is kept until it's struck or undone, so the data folder keeps growing, by roughly 100 bytes a mark, and over 1 KB for each tile that's painted on.
