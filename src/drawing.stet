@@ -1,15 +1,22 @@
-// Paints a stroke, which changes the painter's paint, the picture and its history together.
-import ./geometry { Point, TileKey }
+// Paints a stroke, which changes the painter's paint, the picture and its history together, or
+// takes one back.
+import ./geometry { Point, TileKey, whole_canvas }
 import ./history { Mark }
 import ./paint { Amount, Ration }
 import ./painters { Badge }
 import ./picture { Dot }
+import ./refusal { Refusal }
 import ./shapes { Shape }
 import ./state { State }
-import ./tile { Color }
+import ./strikes
+import ./tile { Color, Revision }
 
 pub data Stroke { shape: Shape, color: Color }
-pub data Receipt { cost: Size, paint_left: Amount }
+
+// Picks out one of a painter's strokes. Their name comes from a badge, so it can't pick another's.
+pub data StrokeId { time: Moment, revision: Revision }
+
+pub data Receipt { cost: Size, paint_left: Amount, id: StrokeId }
 
 // Every pixel of the stroke is paid for and marked, even one that already has its color. Otherwise
 // striking whoever painted it first would take away this painter's work.
@@ -79,5 +86,21 @@ pub fn draw(
   paint_left = state.painters.charge(badge, points.size, ration, now)
   revision = state.picture.show(points.map(point => Dot { point, color }))
   state.history.add_stroke(revision, Mark { painter: badge.name, time: now, color }, points)
-  Receipt { cost: points.size, paint_left }
+  Receipt { cost: points.size, paint_left, id: StrokeId { time: now, revision } }
+}
+
+// Removes whatever is left of a stroke's marks. Its pixels then show their latest surviving marks.
+// Putting their old colors back would cover what was painted since, or show what has been struck.
+pub fn undo(edit state: State, badge: Badge, last_stroke: StrokeId?) {
+  state.painters.check_badge(badge)
+  id = last_stroke else fail Refusal.nothing_to_undo
+  key = (badge.name, id.time, id.revision)
+  uncovered = if state.history.has_stroke(key) {
+    state.history.remove_marks(key, whole_canvas)
+  } else {
+    []
+  }
+
+  // This takes a revision even if the whole stroke was struck, so that versions don't show that.
+  strikes.repaint(edit state.picture, state.history, uncovered)
 }

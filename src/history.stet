@@ -1,4 +1,4 @@
-// Every mark that has been painted and not struck, by pixel and by painter.
+// Every mark that has been painted and not struck or undone, by pixel and by painter.
 import server/store
 import ./geometry { Area, Coordinate, Point }
 import ./painters { Name }
@@ -94,6 +94,9 @@ pub fn History.add_stroke(edit self, revision: Revision, mark: Mark, points: [Po
   prove @adds_stroke(old self, revision, mark, points)
 }
 
+// A stroke is forgotten once all of its marks are gone.
+pub fn History.has_stroke(self, key: StrokeKey) -> Bool { @strokes.has(key) }
+
 // Removes a stroke's marks from an area, and returns the pixels that had them.
 pub fn History.remove_marks(edit self, key: StrokeKey, area: Area) -> List<Point> {
   claim every last: Int {
@@ -115,7 +118,7 @@ pub fn History.remove_marks(edit self, key: StrokeKey, area: Area) -> List<Point
 
   claim @mark_count() == (old self).mark_count() - result.size
 
-  footprint = @strokes.get(key) else panic("the stroke was just listed")
+  footprint = @strokes.get(key) else panic("the stroke was just found")
   (_, _, revision) = key
   var removed = List<Point>(), is_gone = true
   for done, point in footprint.points {

@@ -1,7 +1,7 @@
 // Compares the server's logic with a plain model that's written from the spec, over random runs.
 import sim
 import /test/support/client { Message, Rectangle, Screen, Span, Tally }
-import ./drawing
+import ./drawing { StrokeId }
 import ./paint { Ration }
 import ./preview { Preview }
 import ./protocol { Reply }
@@ -18,7 +18,7 @@ const names: List<Text> = ["ann", "bob", "cy"]
 
 type Place = (Int, Int)
 
-data ModelMark { place: Place, painter: Text, ms: Int, color: u8 }
+data ModelMark { place: Place, painter: Text, ms: Int, color: u8, stroke: Int }
 
 fn ModelMark.is_in(self, area: Rectangle, span: Span) -> Bool {
   (x, y) = @place
@@ -32,6 +32,8 @@ type Model {
   marks: List<ModelMark> = [],
   paint: Map<Text, Int> = Map.of(names, name => (name, capacity)),
   ms: Int = 0,
+  strokes_drawn: Int = 0,
+  last_strokes: Map<Text, Int> = Map(),
 }
 
 fn Model.colors(self) -> Map<Place, u8> {
@@ -76,8 +78,20 @@ fn Model.draw(edit self, painter: Str, color: u8, places: [Place]) -> Int? {
   left = @paint_of(painter) - places.size
   if left < 0 { return none }
   @paint[painter] = left
-  for place in places { @marks.push(ModelMark { place, painter, ms: @ms, color }) }
+  @strokes_drawn += 1
+  @last_strokes[painter] = @strokes_drawn
+  for place in places {
+    @marks.push(ModelMark { place, painter, ms: @ms, color, stroke: @strokes_drawn })
+  }
+
   left
+}
+
+// Returns false if there's no stroke to take back.
+fn Model.undo(edit self, painter: Str) -> Bool {
+  stroke = @last_strokes.swap_remove(painter) else return false
+  @marks.retain(mark => mark.stroke != stroke)
+  true
 }
 
 fn Model.fill(edit self, painter: Str, color: u8, start: Place, limit: Int) -> Int? {
@@ -98,14 +112,24 @@ fn Model.fill(edit self, painter: Str, color: u8, start: Place, limit: Int) -> I
 
 const ration = Ration { capacity, refill_interval: 1ms }
 
-fn State.draw(edit self, painter: Str, request: [u8], ms: Int) -> Int? {
+// Each painter has one connection, which remembers their last stroke.
+type LastStrokes = Map<Text, StrokeId>
+
+fn State.draw(edit self, edit last: LastStrokes, painter: Str, request: [u8], ms: Int) -> Int? {
   :draw(stroke) = protocol.parse(request[2..]) else panic("not a stroke")
   badge = @painters.sign_in(painter) else panic("a painter's token is their name")
   receipt = drawing.draw(edit self, badge, stroke, ration, Moment.from_ms(ms)) catch _ {
     return none
   }
 
+  last[painter] = receipt.id
   receipt.paint_left
+}
+
+fn State.undo(edit self, edit last: LastStrokes, painter: Str) -> Bool {
+  badge = @painters.sign_in(painter) else panic("a painter's token is their name")
+  drawing.undo(edit self, badge, last.swap_remove(painter)) catch :nothing_to_undo { return false }
+  true
 }
 
 fn State.strike(edit self, request: [u8]) -> Int {
@@ -171,7 +195,7 @@ fn Viewer.expect_to_see(edit self, state: State, model: Model) {
 
 // ## Runs
 
-type Action = dot | row | column | fill | strike | strike_area | wait
+type Action = dot | row | column | fill | undo | strike | strike_area | wait
 
 fn anywhere() -> Int { low + Sim.below(high - low + 1) }
 
@@ -185,28 +209,36 @@ fn clean_up(edit state: State, edit model: Model, painter: Str, area: Rectangle,
   expect state.strike(client.strike_area(painter, area, span)) == count
 }
 
-fn act(edit state: State, edit model: Model, action: Action, x: Int, y: Int) {
+fn act(
+  edit state: State,
+  edit last: LastStrokes,
+  edit model: Model,
+  action: Action,
+  x: Int,
+  y: Int,
+) {
   painter = names[Sim.below(names.size)]
   color = u8(Sim.below(4))
   span = List.filled_by(high - low + 1, i => low + i)
   match action {
     :dot => {
-      expect state.draw(painter, client.dot(color, x, y), model.ms)
+      expect state.draw(edit last, painter, client.dot(color, x, y), model.ms)
         == model.draw(painter, color, [(x, y)])
     }
     :row => {
-      expect state.draw(painter, client.line(color, low, y, high, y), model.ms)
+      expect state.draw(edit last, painter, client.line(color, low, y, high, y), model.ms)
         == model.draw(painter, color, span.map(at => (at, y)))
     }
     :column => {
-      expect state.draw(painter, client.line(color, x, high, x, low), model.ms)
+      expect state.draw(edit last, painter, client.line(color, x, high, x, low), model.ms)
         == model.draw(painter, color, span.map(at => (x, at)))
     }
     :fill => {
       limit = 1 + Sim.below(3000)
-      expect state.draw(painter, client.fill(color, x, y, limit), model.ms)
+      expect state.draw(edit last, painter, client.fill(color, x, y, limit), model.ms)
         == model.fill(painter, color, (x, y), limit)
     }
+    :undo => expect state.undo(edit last, painter) == model.undo(painter)
     :strike => {
       from = Sim.below(model.ms / 50 + 1) * 50
       until = from + Sim.below(3) * 50
@@ -225,22 +257,29 @@ fn act(edit state: State, edit model: Model, action: Action, x: Int, y: Int) {
   }
 }
 
-test "paint, fills, strikes and what viewers see all agree with the model" {
+test "paint, fills, undos, strikes and what viewers see all agree with the model" {
   set_time_limit(120s)
   simulate(() => {
-    var state = State {}, model = Model {}
+    var state = State {}, last = LastStrokes(), model = Model {}
     for name in names { state.painters.enroll(name, name, ration, Moment.epoch()) }
 
     // A border gives large fills something to stop at, unless it's blank or gets struck.
     for edge in [low, high] {
-      act(edit state, edit model, :row, edge, edge)
-      act(edit state, edit model, :column, edge, edge)
+      act(edit state, edit last, edit model, :row, edge, edge)
+      act(edit state, edit last, edit model, :column, edge, edge)
     }
 
     square = Rectangle { x: low, y: low, width: high - low + 1, height: high - low + 1 }
     var steady = Viewer(square), roaming = Viewer(square)
-    for _ in 0..40 {
-      act(edit state, edit model, Action.all[Sim.below(Action.all.size)], anywhere(), anywhere())
+    for _ in 0..46 {
+      act(
+        edit state,
+        edit last,
+        edit model,
+        Action.all[Sim.below(Action.all.size)],
+        anywhere(),
+        anywhere(),
+      )
       steady.expect_to_see(state, model)
       if Sim.below(3) == 0 {
         roaming.pan(Rectangle { x: anywhere(), y: anywhere(), width: 9, height: 9 })

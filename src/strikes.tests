@@ -1,4 +1,4 @@
-import ./drawing { Stroke }
+import ./drawing { Stroke, StrokeId }
 import ./geometry { Coordinate, Point }
 import ./paint { Ration }
 import ./shapes { Shape }
@@ -102,6 +102,19 @@ test "a strike finds its marks behind later ones that have an earlier time" {
   for x in 1..4 { state.dot("vandal", x, 8, second: 1) }
   expect state.finish("id") == 1
   expect state.top_row(4) == [0, 8, 8, 8]
+}
+
+test "a strike that's under way passes over a stroke that's undone, and doesn't count it" {
+  var state = State {}
+  for x in 0..3 { state.dot("vandal", x, 9, second: 1) }
+  begin(edit state, "id", "mod", Target { painter: "vandal", from: at(0), until: at(9) }, at(1))
+  run_batch(edit state, "id", batch_size: 1)
+
+  // The strike has just removed the first dot, and has yet to reach the others.
+  (revision, struck) = each((1, 3), (2, 2), (3, 2))
+  badge = state.painters.sign_in("vandal") else panic("the vandal was enrolled")
+  drawing.undo(edit state, badge, StrokeId { time: at(1), revision })
+  expect state.finish("id") == struck and state.top_row(3) == [0, 0, 0]
 }
 
 // ## Areas
