@@ -40,6 +40,7 @@ A `color` is a `u8` from this palette, and a pixel with no marks has color 0.
 | `04` | DOT | `color`, `point` | a painter | DRAWN |
 | `05` | LINE | `color`, `from: point`, `to: point` | a painter | DRAWN |
 | `06` | FILL | `color`, `start: point`, `limit: u16` | a painter | DRAWN |
+| `07` | UNDO | | a painter | OK |
 | `10` | ENROLL | `name: text` | a moderator | ENROLLED |
 | `11` | INSPECT | `point` | a moderator | MARKS |
 | `12` | STRIKE | `from: time`, `until: time`, `painter: text` | a moderator | STRUCK |
@@ -53,11 +54,12 @@ A `color` is a `u8` from this palette, and a pixel with no marks has color 0.
 - **DOT** is the smallest *stroke*. A stroke leaves a *mark* on each pixel that it covers, and costs a unit of paint for each, even where the pixel already has that color.
 - **LINE** is a stroke of up to 4,096 pixels. It has the nearest pixel at each step along its longer side, including both ends, and a tie goes to the higher coordinate.
 - **FILL** is a stroke over the pixels of `start`'s color that are joined to it by their sides. It's refused if there are more of them than `limit`, which is from 1 to 4,096.
+- **UNDO** takes back the last stroke that was accepted on this connection, or whatever strikes have left of it. Its marks are gone for good, and each of its pixels shows its latest surviving mark. That's the color that it had just before the stroke, unless it has been painted over since, or the mark beneath has been struck or undone. UNDO costs no paint and gives none back. It goes back one step only, and has no time limit. The stroke is forgotten once it's undone, the connection ends, or the connection signs in with a different token, but not when a request is refused. A replaced token gets `bad_token`, even with nothing to undo.
 - **ENROLL** adds a painter, whose name is 1 to 32 of `a-z`, `0-9`, `_` and `-`. If the name is already enrolled, it gets a new token, and the old one stops working, even on open connections. Its paint stays as it was.
 - **INSPECT** lists a pixel's latest 100 marks, with the latest first.
 - **STRIKE** removes the marks that a painter has made so far in a span, which includes both of its ends. For all time, use 0 to 2^48. Each pixel then shows its latest surviving mark. The reply comes when the strike is finished. A large one goes a few strokes at a time, and carries on after a disconnection or a restart.
 - **SURVEY** lists the painters who have surviving marks in the area and the span, covered or not. It gives the first 100 whose names come after `after` in byte order, and `more` is 1 if others follow, or else 0. `after` is empty or any valid name, enrolled or not. For each painter, `marks` is how many such marks they have, `showing` is how many of those are their pixel's latest surviving mark, of any painter or time, and `first` and `last` are the lowest and highest of those marks' times.
-- **PREVIEW** shows what a STRIKE_AREA with the same fields would do: how many marks it would remove, and the color that each pixel of the area would then show.
+- **PREVIEW** shows what a STRIKE_AREA with the same fields would do: how many marks it would remove, and the color that each pixel of the area would then show. That holds if nothing is painted, undone or struck in between.
 - **STRIKE_AREA** is a STRIKE that removes only the marks inside the area. A line or a fill that crosses the edge keeps its marks outside, with their time and their place among other marks, and a later strike of either kind can remove them. Each removed mark is counted in just one STRUCK, even if strikes overlap or run together.
 
 SURVEY and PREVIEW change nothing, and no viewer is sent anything for them. Each reply describes the canvas at one moment, which includes everything that was confirmed before the request. Marks that an unfinished strike hasn't yet removed still count.
@@ -88,6 +90,7 @@ SURVEY and PREVIEW change nothing, and no viewer is sent anything for them. Each
 | 7 | no_paint | The stroke needs more paint than the painter has. |
 | 8 | too_large | The line or the fill has more pixels than its limit. |
 | 9 | no_such_painter | Nobody is enrolled with that name. |
+| 10 | nothing_to_undo | The connection has no stroke to take back. |
 
 A refused request changes nothing, unless the reason is `unconfirmed`.
 

@@ -175,6 +175,7 @@ test "a replaced token stops working on a connection that was already open" {
     request = each(
       client.dot(1, 0, 0),
       client.check_paint(),
+      client.undo(),
       client.fill(1, 0, 0, 4096),  // This and the next are too large.
       client.line(1, 0, 0, 9000, 0),
     )
@@ -630,6 +631,7 @@ fn seen_by_outsiders(world: Str, under: Str, over: Str) -> List<Message> {
     client.strike_area("ann", corner),
     client.enroll("ann"),
     client.check_paint(),
+    client.undo(),  // The second time, this takes back a dot from under the others' marks.
     client.fill(4, 0, 0, 1),  // The refusals come first, while the others' marks are on top.
     client.line(4, 0, 0, 200, 0),
     client.dot(4, 3, 0),

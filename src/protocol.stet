@@ -24,6 +24,7 @@ pub type Request =
   | check_paint
   | watch(Viewport, List<HeldTile>)
   | draw(Stroke)
+  | undo
   | enroll(Name)
   | inspect(Point)
   | strike(Target)
@@ -60,6 +61,7 @@ fn read_request(edit fields: Cursor) -> Request {
     0x04 => :draw(Stroke { color: read_color(edit fields), shape: :dot(read_point(edit fields)) })
     0x05 => :draw(Stroke { color: read_color(edit fields), shape: read_line(edit fields) })
     0x06 => :draw(Stroke { color: read_color(edit fields), shape: read_fill(edit fields) })
+    0x07 => :undo
     0x10 => :enroll(read_name(edit fields))
     0x11 => :inspect(read_point(edit fields))
     0x12 => :strike(read_target(edit fields, whole_canvas))

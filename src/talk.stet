@@ -10,7 +10,7 @@ import server/marks
 import server/rules
 import server/slots
 import server/store
-import ./drawing { Stroke }
+import ./drawing { Receipt, Stroke, StrokeId }
 import ./geometry { Point, whole_canvas }
 import ./history { History }
 import ./paint { Ration }
@@ -57,6 +57,7 @@ type Session {
   role: Role = :visitor,
   view: View? = none,
   place: Place? = none,
+  last_stroke: StrokeId? = none,  // what UNDO would take back
 }
   // Each onlooker and painter holds a place in their own group, and nobody else holds one.
   claim match @role {
@@ -222,7 +223,16 @@ fn Session.respond(
       @watch(View(viewport, held_tiles))
       :ok
     }
-    :draw(stroke) => draw(@badge(), stroke, setup.ration)
+    :draw(stroke) => {
+      receipt = draw(@badge(), stroke, setup.ration)
+      @last_stroke = receipt.id
+      :drawn(receipt)
+    }
+    :undo => {
+      undo(@badge(), @last_stroke)
+      @last_stroke = none
+      :ok
+    }
     :enroll(name) => enroll(@moderator(), name, setup.ration)
     :inspect(point) => inspect(@moderator(), point)
     :strike(target) => {
@@ -244,6 +254,7 @@ fn Session.take_role(edit self, take role: Role) {
   if role == @role { return }
   @place = if role is :painter(badge) { places.take_place(:painter(badge)) } else { none }
   @role = role
+  @last_stroke = none
 }
 
 fn Session.watch(edit self, take view: View) {
@@ -277,12 +288,14 @@ fn role_of(token: Str, socket: net.Conn, moderators: config.Tokens) -> Role {
   }
 }
 
-fn draw(badge: Badge, stroke: Stroke, ration: Ration) -> Reply {
-  receipt = database.change(rules.no_caller(), (state, tx) => {
+fn draw(badge: Badge, stroke: Stroke, ration: Ration) -> Receipt {
+  database.change(rules.no_caller(), (state, tx) => {
     drawing.draw(edit state, badge, stroke, ration, tx.now)
   })
+}
 
-  :drawn(receipt)
+fn undo(badge: Badge, last_stroke: StrokeId?) {
+  database.change(rules.no_caller(), (state, _) => drawing.undo(edit state, badge, last_stroke))
 }
 
 fn enroll(moderator: Moderator, name: Name, ration: Ration) -> Reply {

@@ -43,6 +43,8 @@ pub fn fill(color: u8, x: Int, y: Int, limit: Int) -> List<u8> {
   frame(concat([[0x06, color], shorts([x, y, limit])]))
 }
 
+pub fn undo() -> List<u8> { frame([0x07]) }
+
 pub fn enroll(name: Str) -> List<u8> { frame(concat([[0x10], sized(name)])) }
 
 pub fn inspect(x: Int, y: Int) -> List<u8> { frame(concat([[0x11], shorts([x, y])])) }
@@ -95,7 +97,7 @@ pub type Message =
 
 const reasons: List<Text> = [
   "malformed", "bad_token", "forbidden", "out_of_range", "try_later", "unconfirmed", "no_paint",
-  "too_large", "no_such_painter",
+  "too_large", "no_such_painter", "nothing_to_undo",
 ]
 
 // Removes the whole frames from the front of `input`, and returns their messages.
