@@ -54,7 +54,7 @@ A `color` is a `u8` from this palette, and a pixel with no marks has color 0.
 - **DOT** is the smallest *stroke*. A stroke leaves a *mark* on each pixel that it covers, and costs a unit of paint for each, even where the pixel already has that color.
 - **LINE** is a stroke of up to 4,096 pixels. It has the nearest pixel at each step along its longer side, including both ends, and a tie goes to the higher coordinate.
 - **FILL** is a stroke over the pixels of `start`'s color that are joined to it by their sides. It's refused if there are more of them than `limit`, which is from 1 to 4,096.
-- **UNDO** takes back the last stroke that was accepted on this connection, or whatever strikes have left of it. Its marks are gone for good, and each of its pixels shows its latest surviving mark. That's the color that it had just before the stroke, unless it has been painted over since, or the mark beneath has been struck or undone. UNDO costs no paint and gives none back. It goes back one step only, and has no time limit. The stroke is forgotten once it's undone, the connection ends, or the connection signs in with a different token, but not when a request is refused. A replaced token gets `bad_token`, even with nothing to undo.
+- **UNDO** takes back the last stroke that was accepted on this connection, or whatever strikes have left of it. Its marks are gone for good, and each of its pixels shows its latest surviving mark. That's the color that it had just before the stroke, unless it has been painted over since, or the mark beneath has been struck or undone. UNDO costs no paint and gives none back. It goes back one step only, and has no time limit. The stroke is forgotten once it's undone, the connection ends, or the connection signs in with a different token, but not when a request is refused. A replaced token gets `bad_token`, even with nothing to undo. On a full disk, it's refused as a stroke is.
 - **ENROLL** adds a painter, whose name is 1 to 32 of `a-z`, `0-9`, `_` and `-`. If the name is already enrolled, it gets a new token, and the old one stops working, even on open connections. Its paint stays as it was.
 - **INSPECT** lists a pixel's latest 100 marks, with the latest first.
 - **STRIKE** removes the marks that a painter has made so far in a span, which includes both of its ends. For all time, use 0 to 2^48. Each pixel then shows its latest surviving mark. The reply comes when the strike is finished. A large one goes a few strokes at a time, and carries on after a disconnection or a restart.

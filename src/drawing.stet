@@ -89,11 +89,19 @@ pub fn draw(
   Receipt { cost: points.size, paint_left, id: StrokeId { time: now, revision } }
 }
 
-// Removes whatever is left of a stroke's marks. Its pixels then show their latest surviving marks.
-// Putting their old colors back would cover what was painted since, or show what has been struck.
-pub fn undo(edit state: State, badge: Badge, last_stroke: StrokeId?) {
+// Returns the stroke that an UNDO is to take back. It also uses up a revision, which changes no
+// pixel, so that saving this fails wherever saving a stroke would for want of room.
+pub fn prepare_undo(edit state: State, badge: Badge, last_stroke: StrokeId?) -> StrokeId {
   state.painters.check_badge(badge)
   id = last_stroke else fail Refusal.nothing_to_undo
+  _ = state.picture.show([])
+  id
+}
+
+// Removes whatever is left of a stroke's marks. Its pixels then show their latest surviving marks.
+// Putting their old colors back would cover what was painted since, or show what has been struck.
+pub fn undo(edit state: State, badge: Badge, id: StrokeId) {
+  state.painters.check_badge(badge)
   key = (badge.name, id.time, id.revision)
   uncovered = if state.history.has_stroke(key) {
     state.history.remove_marks(key, whole_canvas)

@@ -128,7 +128,11 @@ fn State.draw(edit self, edit last: LastStrokes, painter: Str, request: [u8], ms
 
 fn State.undo(edit self, edit last: LastStrokes, painter: Str) -> Bool {
   badge = @painters.sign_in(painter) else panic("a painter's token is their name")
-  drawing.undo(edit self, badge, last.swap_remove(painter)) catch :nothing_to_undo { return false }
+  id = drawing.prepare_undo(edit self, badge, last.swap_remove(painter)) catch :nothing_to_undo {
+    return false
+  }
+
+  drawing.undo(edit self, badge, id)
   true
 }
 

@@ -294,8 +294,14 @@ fn draw(badge: Badge, stroke: Stroke, ration: Ration) -> Receipt {
   })
 }
 
+// On a full disk, the store would let the removal use the reserve that's kept for moderators. So it
+// follows a change that removes nothing, which is refused as a stroke is.
 fn undo(badge: Badge, last_stroke: StrokeId?) {
-  database.change(rules.no_caller(), (state, _) => drawing.undo(edit state, badge, last_stroke))
+  id = database.change(rules.no_caller(), (state, _) => {
+    drawing.prepare_undo(edit state, badge, last_stroke)
+  })
+
+  database.change(rules.no_caller(), (state, _) => drawing.undo(edit state, badge, id))
 }
 
 fn enroll(moderator: Moderator, name: Name, ration: Ration) -> Reply {

@@ -1,5 +1,5 @@
 // Tests UNDO, with the real main on a simulated network, disk and clock.
-import server/scenarios { close, kill, start, wait }
+import server/scenarios { close, kill, main_host, set_disk_fault, start, wait }
 import /test/support/client { Message, Rectangle, Screen }
 import ./main
 import ./scenes {
@@ -188,5 +188,46 @@ test "UNDO needs a painter with a current token, and has no fields" {
     connect_as("bob again", token)
     expect send("bob again", client.undo()) == [nothing_to_undo]
     expect lines_on(picture()) == both_lines
+  })
+}
+
+// ## When the disk fails
+
+// Leaves the store that many bytes beyond its reserve, and gives it time to notice more room.
+fn set_free_bytes(count: Int) {
+  main_host().edit_disk(disk => { disk.free_bytes = count })
+  wait(1m)
+}
+
+test "on a full disk UNDO is refused as a stroke is, and works once there's room" {
+  with_two_lines(tokens => {
+    connect_as("second", tokens.bob)
+    set_free_bytes(0)
+
+    // Either a stroke or the UNDO is the first to find the disk full.
+    if each(true, false) {
+      expect send("ann", client.dot(1, 0, 0)) == [:refused("try_later")]
+    }
+
+    expect send("bob", client.undo()) == [:refused("try_later")]
+    wait(10s)
+    expect send("bob", client.undo()) == [:refused("try_later")]
+    expect send("second", client.undo()) == [nothing_to_undo]
+    expect lines_on(picture()) == both_lines
+
+    set_free_bytes(1 << 40)
+    expect send("bob", client.undo()) == [:ok]
+    expect lines_on(picture()) == only_anns_line
+  })
+}
+
+test "a stroke that can't be saved leaves the one before it to be undone" {
+  with_two_lines(_ => {
+    set_disk_fault(:full)
+    expect send("bob", client.dot(1, 0, 0)) == [:refused("try_later")]
+    set_disk_fault(:ok)
+    wait(1m)
+    expect send("bob", client.undo()) == [:ok]
+    expect lines_on(picture()) == only_anns_line
   })
 }
