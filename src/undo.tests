@@ -1,9 +1,11 @@
 // Tests UNDO, with the real main on a simulated network, disk and clock.
-import server/scenarios { close, kill, main_host, set_disk_fault, start, wait }
+import tasks
+import server/scenarios { close, kill, main_host, power_loss, set_disk_fault, start, wait }
 import /test/support/client { Message, Rectangle, Screen }
 import ./main
 import ./scenes {
-  connect, connect_as, enroll, look, marks_at, moderator_token, receive, send, send_last,
+  connect, connect_as, enroll, look, marks_at, moderator_token, receive, send, send_and_await,
+  send_last,
 }
 
 with scenarios
@@ -229,5 +231,61 @@ test "a stroke that can't be saved leaves the one before it to be undone" {
     wait(1m)
     expect send("bob", client.undo()) == [:ok]
     expect lines_on(picture()) == only_anns_line
+  })
+}
+
+// This runs many times, with a crash, a power loss or a bad disk at each write and sync in turn.
+test "whatever fails, a line is taken back whole or not at all, and a confirmed UNDO is kept" {
+  set_time_limit(120s)
+  with_two_lines(tokens => {
+    // Ann's line is in two tiles, and is partly covered.
+    replies = simulate(() => send("ann", client.undo()))
+    power_loss()
+    start([])
+
+    connect_as("mod again", moderator_token)
+    outcome = (send("mod again", client.survey(corner)), picture().count(12))
+    expect outcome is ([:surveyed(0, [("bob", 10, 10, _, _)])], 0)
+      or (outcome is ([:surveyed(0, [("ann", 10, 7, _, _), ("bob", 10, 10, _, _)])], 7)
+        and replies != [:ok])
+
+    connect_as("ann again", tokens.ann)
+    expect send("ann again", client.check_paint() + client.undo()) == [:paint(90), nothing_to_undo]
+  })
+}
+
+test "an UNDO that's unconfirmed can be sent again" {
+  with_two_lines(_ => {
+    expect send("bob", client.dot(5, 50, 5)) is [:drawn(..)]
+    set_disk_fault(:error_after(each(0, 1)))
+    expect send("bob", client.undo()) == [:refused("unconfirmed")]
+    set_disk_fault(:ok)
+    wait(1m)
+    expect send("bob", client.undo()) == [:ok]
+    expect picture().color_at(50, 5) == 0 and lines_on(picture()) == both_lines
+  })
+}
+
+// ## At the same time
+
+test "two undos, a strike and a stroke at once leave just the new stroke" {
+  set_time_limit(120s)
+  with_two_lines(tokens => {
+    connect_as("second", tokens.ann)
+    var screen = onlooker("onlooker")
+    (ann, bob, struck, drawn) = simulate(
+      only: [],
+      () => tasks.all(
+        () => send_and_await("ann", client.undo(), count: 1),
+        () => send_and_await("bob", client.undo(), count: 1),
+        () => send_and_await("mod", client.strike_everything("bob"), count: 1),
+        () => send_and_await("second", client.dot(7, 36, 5), count: 1),
+      ),
+    )
+    expect ann == [:ok] and bob == [:ok] and drawn == [:drawn(1, 89)]
+    expect struck is [:struck(0 | 10)]
+    expect screen.apply(receive("onlooker")) == []
+    expect lines_on(screen) == [0, 0, 0, 0, 0, 0, 0, 0, 7, 0, 0, 0, 0, 0, 0, 0, 0]
+    expect marks_at(36, 5) == [("ann", 7)]
   })
 }

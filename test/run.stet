@@ -36,6 +36,8 @@ fn try_largest_fill(port: net.Port) {
   timed("the largest fill", () => painter.draw([client.fill(5, edge, edge, 4096)], 4096))
   _ = painter.ask(client.watch(Rectangle { x: wall, y: wall, width: 65, height: 65 }))
   check(painter.screen.count(5) == 4096, "the whole fill is shown")
+  timed("undoing it", () => check(painter.ask(client.undo()) == :ok, "the fill is undone"))
+  check(painter.screen.count(5) == 0 and painter.screen.count(3) == 129, "only the walls are left")
 }
 
 fn try_largest_view_and_strike(port: net.Port) {
