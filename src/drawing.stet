@@ -1,9 +1,9 @@
 // Paints a stroke, which changes the painter's paint, the picture and its history together, or
 // takes one back.
 import ./geometry { Point, TileKey, whole_canvas }
-import ./history { Mark }
+import ./history { History, Mark }
 import ./paint { Amount, Ration }
-import ./painters { Badge }
+import ./painters { Badge, Name }
 import ./picture { Dot }
 import ./refusal { Refusal }
 import ./shapes { Shape }
@@ -15,6 +15,15 @@ pub data Stroke { shape: Shape, color: Color }
 
 // Picks out one of a painter's strokes. Their name comes from a badge, so it can't pick another's.
 pub data StrokeId { time: Moment, revision: Revision }
+
+// Whether a stroke has no marks but `painter`'s, and they're all under this id's time.
+pub spec fn StrokeId.is_by(self, painter: Name, history: History) -> Bool {
+  every point: Point {
+    if history.mark(point, @revision) is some(mark) {
+      mark.painter == painter and mark.time == @time
+    }
+  }
+}
 
 pub data Receipt { cost: Size, paint_left: Amount, id: StrokeId }
 
@@ -55,6 +64,10 @@ pub fn draw(
       }
   }
 
+  // Its receipt identifies it.
+  claim if succeeds { result.id == StrokeId { time: now, revision: next } }
+  claim if succeeds and (old state).is_consistent() { result.id.is_by(badge.name, state.history) }
+
   // Its tiles record the pixels that changed, and nothing else about it.
   claim if succeeds {
     state.picture.revision() == next and every key: TileKey {
@@ -89,9 +102,37 @@ pub fn draw(
   Receipt { cost: points.size, paint_left, id: StrokeId { time: now, revision } }
 }
 
+// However long a receipt is kept, no saved change makes its id stand for another stroke.
+pub proof fn an_id_stays_good(
+  id: StrokeId,
+  painter: Name,
+  before: State,
+  after: State,
+  now: Moment,
+) {
+  require id.revision <= before.picture.revision(), id.is_by(painter, before.history)
+  require after.has_no_free_marks(before, now), after.picture.extends(before.picture)
+  claim id.revision <= after.picture.revision() and id.is_by(painter, after.history)
+}
+
 // Returns the stroke that an UNDO is to take back. It also uses up a revision, which changes no
 // pixel, so that saving this fails wherever saving a stroke would for want of room.
 pub fn prepare_undo(edit state: State, badge: Badge, last_stroke: StrokeId?) -> StrokeId {
+  claim if (old state).is_consistent() { state.is_consistent() }
+  claim if not (old state).painters.honors(badge) {
+    fails :bad_token
+  } else if last_stroke is some(id) {
+    succeeds and result == id
+  } else {
+    fails :nothing_to_undo
+  }
+
+  // A crash between this and `undo` leaves the stroke whole.
+  claim identical(state, State { ..old state, picture: state.picture })
+  claim every point: Point {
+    state.picture.color_at(point) == (old state).picture.color_at(point)
+  }
+
   state.painters.check_badge(badge)
   id = last_stroke else fail Refusal.nothing_to_undo
   _ = state.picture.show([])
@@ -101,6 +142,32 @@ pub fn prepare_undo(edit state: State, badge: Badge, last_stroke: StrokeId?) -> 
 // Removes whatever is left of a stroke's marks. Its pixels then show their latest surviving marks.
 // Putting their old colors back would cover what was painted since, or show what has been struck.
 pub fn undo(edit state: State, badge: Badge, id: StrokeId) {
+  claim if (old state).is_consistent() { state.is_consistent() }
+  claim if (old state).painters.honors(badge) { succeeds } else { fails :bad_token }
+  claim if fails { identical(state, old state) }
+
+  // Nobody's paint changes.
+  claim identical(state.painters, (old state).painters)
+
+  // The painter's stroke is taken back whole, and nothing else is.
+  claim if succeeds and (old state).is_consistent() and id.is_by(badge.name, (old state).history) {
+    state.has_undone(old state, id.revision)
+  }
+
+  // Whatever the id, nobody else loses a mark, or has a pixel changed where theirs is the latest.
+  claim if (old state).is_consistent() {
+    every point: Point {
+      every at: Revision {
+        if (old state).history.mark(point, at) is some(mark) and mark.painter != badge.name {
+          state.history.mark(point, at) == some(mark)
+            and if (old state).history.has_no_mark_after(point, at) {
+              state.picture.color_at(point) == mark.color
+            }
+        }
+      }
+    }
+  }
+
   state.painters.check_badge(badge)
   key = (badge.name, id.time, id.revision)
   uncovered = if state.history.has_stroke(key) {

@@ -23,10 +23,14 @@ import ./talk
 
 // Nothing gets round the checks of a caller's role, which are proved of `Session.respond`.
 claim never uses drawing.draw except [talk.Session.respond]
+claim never uses drawing.undo except [talk.Session.respond]
 claim never uses strikes.begin except [talk.Session.respond]
 claim never uses Painters.enroll except [talk.Session.respond]
 claim never uses History.latest_marks except [talk.Session.respond]
 claim never uses History.marks_in_column except [talk.Session.respond]
+
+// Nothing else removes marks.
+claim never uses History.remove_marks except [strikes.run_batch, drawing.undo]
 
 data Options is cli.Cli {
   listen: net.Address,    // where clients connect

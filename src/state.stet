@@ -24,7 +24,7 @@ pub State is saved_state.Stored {
     proved require if before.is_consistent() { after.is_consistent() }
     proved require if before.is_consistent() { after.hands_out_no_paint(before, tx.now) }
     proved require if before.is_consistent() { after.has_no_free_marks(before, tx.now) }
-    proved require if before.is_consistent() { after.loses_only_struck_marks(before) }
+    proved require if before.is_consistent() { after.loses_only_struck_or_undone_marks(before) }
     proved require if before.is_consistent() { after.keeps_strikes(before) }
     proved require if before.is_consistent() { after.picture.extends(before.picture) }
   }
@@ -65,7 +65,7 @@ spec fn State.hands_out_no_paint(self, before: State, now: Moment) -> Bool {
 }
 
 // A mark is only added as part of a stroke that its painter pays for.
-spec fn State.has_no_free_marks(self, before: State, now: Moment) -> Bool {
+pub spec fn State.has_no_free_marks(self, before: State, now: Moment) -> Bool {
   every point: Point {
     every at: Revision {
       if @history.mark(point, at) is some(mark) and before.history.mark(point, at) != some(mark) {
@@ -77,12 +77,22 @@ spec fn State.has_no_free_marks(self, before: State, now: Moment) -> Bool {
   }
 }
 
-// A mark stays as it is, unless a saved strike covers it.
-spec fn State.loses_only_struck_marks(self, before: State) -> Bool {
+// Whether the change removed all of the marks that were painted at `revision`, and left every other
+// mark and all paint alone.
+pub spec fn State.has_undone(self, before: State, revision: Revision) -> Bool {
+  identical(@painters, before.painters) and every point: Point {
+    every at: Revision {
+      @history.mark(point, at) == if at == revision { none } else { before.history.mark(point, at) }
+    }
+  }
+}
+
+// A mark stays as it is, unless its whole stroke is undone or a saved strike covers it.
+spec fn State.loses_only_struck_or_undone_marks(self, before: State) -> Bool {
   every point: Point {
     every at: Revision {
       if before.history.mark(point, at) is some(mark) and @history.mark(point, at) != some(mark) {
-        any id: Text {
+        @has_undone(before, at) or any id: Text {
           before.strikes.row(id) is some(strike) and strike.covers(point, mark, at)
         }
       }

@@ -191,6 +191,23 @@ fn Session.respond(
     old @role == :painter(badge) and request == :draw(stroke)
   }
 
+  // A caller only undoes the stroke that their connection remembers, and under their own badge.
+  claim before drawing.undo(_, badge, id) {
+    old @role == :painter(badge) and request == :undo and old @last_stroke == id
+  }
+
+  // OK means that it was undone.
+  claim if succeeds and request is :undo { drawing.undo returned _ }
+
+  // It remembers the last stroke that it drew, until that's undone or its role changes.
+  claim if succeeds and result is :drawn(receipt) {
+    @last_stroke == receipt.id and any draw(_, _, _) returned drawn { drawn == receipt }
+  } else if succeeds and (request is :undo or @role != old @role) {
+    @last_stroke is none
+  } else {
+    @last_stroke == old @last_stroke
+  }
+
   // STRUCK is only sent after waiting for the strike that was begun.
   claim if succeeds and result is :struck(_) {
     any begin_strike(_, _) returned id { Session.wait_for_strike(id: id) returned _ }
