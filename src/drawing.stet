@@ -122,7 +122,7 @@ pub fn prepare_undo(edit state: State, badge: Badge, last_stroke: StrokeId?) -> 
   claim if not (old state).painters.honors(badge) {
     fails :bad_token
   } else if last_stroke is some(id) {
-    succeeds and result == id
+    succeeds and result == id and state.picture.revision() == (old state).picture.revision() + 1
   } else {
     fails :nothing_to_undo
   }
@@ -144,6 +144,10 @@ pub fn prepare_undo(edit state: State, badge: Badge, last_stroke: StrokeId?) -> 
 pub fn undo(edit state: State, badge: Badge, id: StrokeId) {
   claim if (old state).is_consistent() { state.is_consistent() }
   claim if (old state).painters.honors(badge) { succeeds } else { fails :bad_token }
+  claim if succeeds {
+    state.picture.revision() == (old state).picture.revision() + 1
+  }
+
   claim if fails { identical(state, old state) }
 
   // Nobody's paint changes.

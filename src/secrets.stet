@@ -1,13 +1,14 @@
 // Proves that what painters and viewers are sent doesn't depend on who painted, or on others'
 // tokens. Nothing calls these functions. Each does the same thing in two states that differ in
 // those secrets, and compares the results. Add one for each new request that isn't a moderator's.
-import ./drawing { Stroke }
+import ./drawing { Stroke, StrokeId }
 import ./geometry { Point, tile_area, TileKey }
 import ./history { History }
 import ./paint { Ration }
 import ./painters { Badge, Name }
 import ./refusal { Refusal }
 import ./state { State }
+import ./tile { Revision }
 
 // Any other history, and any other token for a painter, who may be new.
 pub data Secrets { history: History, painter: Name, token: Text }
@@ -57,6 +58,32 @@ pub fn drawing_tells_nothing(
 
   // allow(lost-edit): The other state is only for comparing.
   second = outcome(() => drawing.draw(edit other, badge, stroke, ration, now))
+  first == second
+}
+
+// Both of an UNDO's changes. Returns the picture's revision too, since later versions show it.
+fn undo(edit state: State, badge: Badge, last_stroke: StrokeId?) -> Revision {
+  id = drawing.prepare_undo(edit state, badge, last_stroke)
+  drawing.undo(edit state, badge, id)
+  state.picture.revision()
+}
+
+pub fn undoing_tells_nothing(
+  edit state: State,
+  secrets: Secrets,
+  badge: Badge,
+  last_stroke: StrokeId?,
+  ration: Ration,
+  now: Moment,
+) -> Bool fails nothing {
+  claim result
+
+  if secrets.painter == badge.name { return true }
+  var other = with_secrets(state, secrets, ration, now)
+  first = outcome(() => undo(edit state, badge, last_stroke))
+
+  // allow(lost-edit): The other state is only for comparing.
+  second = outcome(() => undo(edit other, badge, last_stroke))
   first == second
 }
 

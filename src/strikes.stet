@@ -249,7 +249,7 @@ fn Strike.remove_batch(edit self, edit history: History, batch_size: BatchSize) 
 
 // Shows the latest surviving mark at each of the points.
 pub fn repaint(edit picture: Picture, history: History, points: [Point]) {
-  claim picture.revision() > (old picture).revision()
+  claim picture.revision() == (old picture).revision() + 1
   claim picture.extends(old picture) and if (old picture).is_valid() { picture.is_valid() }
   claim every point: Point {
     if points.has(point) {
