@@ -28,7 +28,7 @@
 - Marks that are undone while a strike is under way aren't counted in its STRUCK.
 - Four surveys or previews run at a time, and any more wait their turn. The moderator's own view is brought up to date just before the reply, and not meanwhile.
 - A long survey or preview gets `try_later` if the store can't keep its moment, as may happen while it compacts its files or the disk is nearly full.
-- Onlookers may see which pixels a strike changed, trace its shape and guess its size, but never get a name.
+- Onlookers may see which pixels a strike or an UNDO changed, trace its shape and guess its size, but never get a name.
 - A strike gives no paint back, and doesn't ban. To lock a vandal out, enroll their name again and keep the new token.
 - Marks that others made stay as they are, even where a struck or undone line was what bounded their fill.
 - A pixel that changed and then changed back still counts as changed, in an update and in its size.

@@ -1,6 +1,6 @@
 # Community Pixel Canvas
 
-A TCP server for one shared picture, 65,536 pixels each way, in 16 colors. Anyone can watch a rectangle of it. Painters send dots, lines and flood fills, and pay for each pixel from an allowance that slowly refills. Moderators enroll painters, see who painted a pixel or an area, and strike a vandal's work over a span of time. A strike covers the whole canvas, or just one area, which they can preview first. [PROTOCOL.md](PROTOCOL.md) describes the binary protocol.
+A TCP server for one shared picture, 65,536 pixels each way, in 16 colors. Anyone can watch a rectangle of it. Painters send dots, lines and flood fills, and pay for each pixel from an allowance that slowly refills. They can undo their last stroke, but don't get its paint back. Moderators enroll painters, see who painted a pixel or an area, and strike a vandal's work over a span of time. A strike covers the whole canvas, or just one area, which they can preview first. [PROTOCOL.md](PROTOCOL.md) describes the binary protocol.
 
 ## Running it
 
@@ -59,15 +59,22 @@ The proofs take the store library's word for what its tables do. They start from
 - Every pixel shows its latest surviving mark, or is blank if it has none.
 - A mark is only added as part of a stroke that its painter pays for, at one unit a pixel.
 - Nothing but paying for a stroke changes a painter's allowance, and no painter is removed. So a new token or a strike hands out no paint.
-- A mark is only removed if a saved strike covers it, and a saved strike is never dropped or altered to cover other marks.
+- A mark is only removed if a saved strike covers it, or along with all that's left of its stroke, in a change that touches no other mark and no paint. A saved strike is never dropped or altered to cover other marks.
 - The tiles keep a record of every pixel that changes.
 
 **Strokes:**
 - A line covers the nearest pixel at each step, and a fill covers just the area that's joined to its start.
 - A stroke is applied whole. Each of its pixels, and no other, takes its color, gets its painter's mark and costs one unit. A refused stroke changes nothing.
 - A stroke is accepted just when its painter's token is current, its shape is within its limit, and they have the paint. Saving it can still fail.
-- With a replaced token, every stroke and CHECK_PAINT is refused as `bad_token`.
+- With a replaced token, every stroke, UNDO and CHECK_PAINT is refused as `bad_token`.
 - Each charge uses the server's ration, and no timing of strokes refills an allowance faster than that.
+
+**Undoing:**
+- UNDO removes all that's left of its stroke in one change, and no other mark. That a crash keeps a change whole or not at all is only tested.
+- It never removes another painter's mark, or changes a pixel whose latest mark is someone else's.
+- It never changes anyone's paint.
+- It only takes back the stroke that its connection remembers. That's the last one drawn there, until it's undone or the connection signs in with another token. A refused request leaves it remembered.
+- It's accepted just when its painter's token is current and there's such a stroke. Saving it can still fail.
 
 **Strikes:**
 - A strike removes only its painter's marks, from its span, that were made before it began. So it never changes a pixel whose latest mark is someone else's.
@@ -76,7 +83,7 @@ The proofs take the store library's word for what its tables do. They start from
 - Each batch finishes the strike or deals with another of the strokes that its painter had made when it began, so a vandal can't keep it going by painting more. By the time that the moderator is sent STRUCK, none of the marks that it covers is left.
 
 **Surveys and previews:**
-- If nothing else is painted or struck in between, a strike leaves exactly the colors that its preview showed, and removes the number of marks that both the preview and a survey gave.
+- If nothing else is painted, undone or struck in between, a strike leaves exactly the colors that its preview showed, and removes the number of marks that both the preview and a survey gave.
 - A survey lists at most 100 painters. It misses nobody after `after` who has marks in its area and span, unless it lists 100 earlier names.
 - These are proved of each step: reading a column of pixels, putting the columns together, and running a batch. That a request reads every column, all from one moment, is only tested.
 
@@ -88,8 +95,8 @@ The proofs take the store library's word for what its tables do. They start from
 
 **Roles and secrets:**
 - Only a connection that's signed in as a moderator can strike, enroll, inspect, survey or preview. A role only comes from a token: one with the painter's saved hash, or one that the library accepts as a moderator's.
-- The answer to CHECK_PAINT or a stroke, even a refusal, is the same whatever the history and whatever another painter's token is.
-- A stroke leaves each tile the same whoever draws it, and updates are made from the picture alone. This says nothing of timing, or of what a strike shows (NOTES.md).
+- The answer to CHECK_PAINT, a stroke or UNDO, even a refusal, is the same whatever the history and whatever another painter's token is.
+- A stroke leaves each tile the same whoever draws it, and updates are made from the picture alone. This says nothing of timing, or of what a strike or an UNDO shows (NOTES.md).
 
 **Places,** which are how connections are limited:
 - Each onlooker holds one of the onlookers' places, each painter's connection holds one of its token's, and no other connection holds any.
@@ -103,12 +110,13 @@ The proofs take the store library's word for what its tables do. They start from
 - That the limits go by the server's real room, and that a place is given back when its connection signs in or ends. Random crowds are compared with a plain model.
 - The 10 seconds, and that a moderator really gets in past a full audience.
 - The bytes on the wire, the list that INSPECT gives, and a survey's `more`, `showing` and times.
-- That the index finds the changed tiles, and that a connection sends its updates promptly and before each reply. Random runs compare strokes, strikes, surveys, previews and viewers with a plain model, and have a viewer pan and drop tiles while updates are on their way. Other tests have one stop reading while others paint and strike.
+- That the index finds the changed tiles, and that a connection sends its updates promptly and before each reply. Random runs compare strokes, undos, strikes, surveys, previews and viewers with a plain model, and have a viewer pan and drop tiles while updates are on their way. Other tests have one stop reading while others paint and strike.
 - That nothing else tells an outsider a secret. One scene is played with different painters and tokens, and a visitor and a painter have to be sent the same. Another looks for tokens in the log and on the disk.
 - Callers who act at the same time, and that others can paint during a large survey or strike.
+- That UNDO is refused on a full disk.
 - That confirmed work survives crashes, power failures and a bad disk, and that a strike's batches are run to the end, even after an interruption, on a full disk or with the clock set back.
 
-test/run.stet sends the largest requests to the built server. It serves on one core. When we measured it, the largest fill took 20 ms and the largest view 50 ms. A strike of a million marks took 25 to 60 s and about 100 MB, and other painters waited 50 to 400 ms a stroke meanwhile. A painter who sent refused fills on all 8 connections slowed another's dots to 5 ms each. Beside 11,202 onlookers, a moderator connected, signed in and had an empty strike answered in 50 ms.
+test/run.stet sends the largest requests to the built server. It serves on one core. When we measured it, the largest fill took 20 ms and the largest view 50 ms. Undoing the largest stroke took 50 to 140 ms, which other painters had to wait for. A strike of a million marks took 25 to 60 s and about 100 MB, and other painters waited 50 to 400 ms a stroke meanwhile. A painter who sent refused fills on all 8 connections slowed another's dots to 5 ms each. Beside 11,202 onlookers, a moderator connected, signed in and had an empty strike answered in 50 ms.
 
 A survey of two million marks took 1 to 2 s, and other painters waited under 30 ms a stroke, or up to 120 ms beside 40 such surveys. The largest preview took 40 ms, with a mark on every pixel. Striking a million marks from an area took 55 s, with waits of about 50 ms. It reads all of the painter's strokes in the span, so a short span is quicker. A strike of either kind that emptied a solid block of a million marks, right beside others, held painters up once for 2 to 3 s, in the store's own work.
 
@@ -119,7 +127,7 @@ A survey of two million marks took 1 to 2 s, and other painters waited under 30 
 | main, talk, protocol, refusal | Startup, connections and bytes |
 | places | Limits the onlookers' connections, and each painter's |
 | striker | Runs the strikes' batches in the background |
-| drawing, strikes, view | Painting, striking and watching, with no waits |
+| drawing, strikes, view | Painting, undoing, striking and watching, with no waits |
 | survey, preview | Who painted an area, and what striking it would leave |
 | state, painters, picture, history | The saved tables. Tiles and marks are on disk |
 | geometry, shapes, paint, tile | Places, lines and fills, allowances, and one tile |

@@ -52,7 +52,8 @@ pub proof fn columns_add_up(history: History, target: Target, x: Int, walked: [M
   )
 }
 
-// If nothing else is painted or struck meanwhile, a strike removes as many marks as it covered.
+// If nothing else is painted, undone or struck meanwhile, a strike removes as many marks as it
+// covered.
 pub proof fn all_are_removed(before: State, order: Strike, after: State) {
   require before.is_consistent(), order.is_all_that_happened(before, after)
   claim before.history.mark_count() - after.history.mark_count()

@@ -135,7 +135,8 @@ proof fn marks_add_up(columns: [Preview], history: History, target: Target) {
   if not columns.is_empty() { marks_add_up(columns[..columns.size - 1], history, target) }
 }
 
-// If nothing else is painted or struck in between, a strike leaves just what its preview showed.
+// If nothing else is painted, undone or struck in between, a strike leaves just what its preview
+// showed.
 pub proof fn comes_true(preview: Preview, before: State, order: Strike, after: State) {
   require before.is_consistent(), after.is_consistent(), order.is_all_that_happened(before, after)
   require preview.is_of(before.history, order.target)

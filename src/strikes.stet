@@ -186,8 +186,8 @@ pub proof fn batches_add_up(order: Strike, first: History, second: History, thir
   claim order.explains(first, third)
 }
 
-// Whether this strike was begun on `before` and has finished in `after`, with nothing else painted
-// or struck. These are what `begin`, `run_batch` and `outcome` claim.
+// Whether this strike was begun on `before` and has finished in `after`, with nothing else painted,
+// undone or struck. These are what `begin`, `run_batch` and `outcome` claim.
 pub spec fn Strike.is_all_that_happened(self, before: State, after: State) -> Bool {
   @last_revision == before.picture.revision()
     and @explains(before.history, after.history)
