@@ -80,8 +80,6 @@ proof fn same_count(
 
   claim keys.count(test) == others.count(other_test)
 
-  filter_is(keys, test)
-  filter_is(others, other_test)
   pigeonhole(keys.filter(test), key => key, others.filter(other_test))
   pigeonhole(others.filter(other_test), key => key, keys.filter(test))
 }
