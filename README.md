@@ -74,7 +74,7 @@ The proofs take the store library's word for what its tables do. They start from
 - It never removes another painter's mark, or changes a pixel whose latest mark is someone else's.
 - It never changes anyone's paint.
 - It only takes back the stroke that its connection remembers. That's the last one drawn there, until it's undone or the connection signs in with another token. A refused request leaves it remembered.
-- It's accepted just when its painter's token is current and there's such a stroke. Saving it can still fail.
+- An OK means that the stroke was taken back. That every painter with a current token and a stroke to undo gets one is only tested.
 
 **Strikes:**
 - A strike removes only its painter's marks, from its span, that were made before it began. So it never changes a pixel whose latest mark is someone else's.

@@ -201,7 +201,8 @@ fn Session.respond(
 
   // It remembers the last stroke that it drew, until that's undone or its role changes.
   claim if succeeds and result is :drawn(receipt) {
-    @last_stroke == receipt.id and any draw(_, _, _) returned drawn { drawn == receipt }
+    @last_stroke == receipt.id
+      and any drawing.draw(_, _, _, _, _) returned drawn { drawn == receipt }
   } else if succeeds and (request is :undo or @role != old @role) {
     @last_stroke is none
   } else {
