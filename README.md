@@ -53,57 +53,67 @@ There's no limit by address. A flood of new connections can still fill the serve
 
 ## What's proved
 
-The proofs take the store library's word for what its tables do. They start from a request that has been parsed, and stop before a reply or an update is turned into bytes. They cover calls that return, and don't rule out a panic. What they say of saved data is true of a new canvas and is kept by every change, but nothing checks it of a data folder as the server runs.
+A *stroke* is a dot, a line or a fill, and it leaves a *mark* on each pixel that it covers. The picture is saved and sent in square *tiles*. A strike is carried out in *batches* of a few strokes.
+
+These limits apply to every rule below:
+- The proofs are about the steps that do each job, such as drawing a stroke or counting marks. The code that joins those steps to a connection is mostly just tested: that each request reaches its step with the right fields, that the result is saved, and that the reply gives the step's answer. So is reading and writing the bytes.
+- "Refused" doesn't include `unconfirmed`. That reply means that saving failed, and the request may have been done.
+- The proofs trust the store library, and don't rule out a panic.
+- The rules for saved data are true of a new canvas and are kept by every change, but the server doesn't check that a data folder follows them.
 
 **Every saved change,** including any kind that's added later (src/state.stet):
 - Every pixel shows its latest surviving mark, or is blank if it has none.
 - A mark is only added as part of a stroke that its painter pays for, at one unit a pixel.
-- Nothing but paying for a stroke changes a painter's allowance, and no painter is removed. So a new token or a strike hands out no paint.
-- A mark is only removed if a saved strike covers it, or along with all that's left of its stroke, in a change that touches no other mark and no paint. A saved strike is never dropped or altered to cover other marks.
+- Apart from refilling with time, a painter's paint only changes when they pay for a stroke, and no painter is removed. So a new token or a strike hands out no paint.
+- A mark is only removed if a saved strike covers it, or if all that's left of its stroke goes at once, with no change to other marks or to paint.
+- A saved strike is never dropped, or altered to cover other marks.
 - The tiles keep a record of every pixel that changes.
 
 **Strokes:**
-- A line covers the nearest pixel at each step, and a fill covers just the area that's joined to its start.
+- A line covers the nearest pixel at each step, and a fill covers just the pixels of its start's color that are joined to it.
 - A stroke is applied whole. Each of its pixels, and no other, takes its color, gets its painter's mark and costs one unit. A refused stroke changes nothing.
-- A stroke is accepted just when its painter's token is current, its shape is within its limit, and they have the paint. Saving it can still fail.
-- With a replaced token, every stroke, UNDO and CHECK_PAINT is refused as `bad_token`.
-- Each charge uses the server's ration, and no timing of strokes refills an allowance faster than that.
+- Drawing succeeds just when the painter's token is current, the shape is within its limit, and they have the paint.
+- With a replaced token, drawing, undoing and checking paint all fail as `bad_token`.
+- However a painter times their strokes, paint comes back no faster than the refill rate, by the server's clock.
 
 **Undoing:**
 - UNDO removes all that's left of its stroke in one change, and no other mark. That a crash keeps a change whole or not at all is only tested.
 - It never removes another painter's mark, or changes a pixel whose latest mark is someone else's.
 - It never changes anyone's paint.
-- It only takes back the stroke that its connection remembers. That's the last one drawn there, until it's undone or the connection signs in with another token. A refused request leaves it remembered.
-- An OK means that the stroke was taken back. That every painter with a current token and a stroke to undo gets one is only tested.
+- It only takes back the last stroke that got DRAWN on its connection. The connection forgets that stroke when it's undone or the connection's token changes, but not when a request is refused.
+- OK is only sent once the undoing has succeeded. That every painter with a current token and a stroke to undo gets OK is only tested.
 
 **Strikes:**
 - A strike removes only its painter's marks, from its span, that were made before it began. So it never changes a pixel whose latest mark is someone else's.
 - It never removes a mark or changes a pixel outside its area.
-- Each batch adds to its strike's count just the marks that it removes, so none is counted twice.
-- Each batch finishes the strike or deals with another of the strokes that its painter had made when it began, so a vandal can't keep it going by painting more. By the time that the moderator is sent STRUCK, none of the marks that it covers is left.
+- Each batch counts just the marks that it removes, so none is counted twice. That STRUCK gives their total is only tested.
+- Each batch finishes the strike, or gets past another stroke from before it began. So a vandal can't keep it going by painting more.
+- By the time that the moderator is sent STRUCK, none of the marks that the strike covers is left.
 
 **Surveys and previews:**
 - If nothing else is painted, undone or struck in between, a strike leaves exactly the colors that its preview showed, and removes the number of marks that both the preview and a survey gave.
-- A survey lists at most 100 painters. It misses nobody after `after` who has marks in its area and span, unless it lists 100 earlier names.
-- These are proved of each step: reading a column of pixels, putting the columns together, and running a batch. That a request reads every column, all from one moment, is only tested.
+- A survey lists at most 100 painters, starting after a given name. It skips nobody who has marks in its area and span, but stops when it has 100.
+- Both read an area one column of pixels at a time. That they read every column, all from one moment, is only tested.
 
-**Viewers,** if they list their tiles truthfully:
-- An update brings the viewer's copy of a tile fully up to date, however old it is, and is the smaller of the changed pixels and the whole tile.
-- An update's `base` is low enough for that copy. It's also high enough that any other earlier copy, or a dropped one, either ignores the update or is brought fully up to date.
-- Catching up sends an update for every tile in view that needs one, provided that the index of changed tiles misses none. That index is only tested.
-- These are proved of each step: starting a view, finding its stale regions, catching one up and recording that. That a connection takes the steps in order is only tested.
+**Viewers,** if they're truthful about which tiles they have:
+- An update brings the viewer's copy of a tile fully up to date, however old it is.
+- If the viewer has dropped that copy by the time that the update arrives, or has some other one, the update is either ignored or brings that fully up to date. It's never half applied.
+- An update is the changed pixels or the whole tile, whichever the server works out to be smaller. That it works out their sizes correctly is only tested.
+- Catching up sends an update for every tile in view that needs one, provided that the index of changed tiles misses none. That index is only tested, and so is when a connection catches up.
 
 **Roles and secrets:**
-- Only a connection that's signed in as a moderator can strike, enroll, inspect, survey or preview. A role only comes from a token: one with the painter's saved hash, or one that the library accepts as a moderator's.
-- The answer to CHECK_PAINT, a stroke or UNDO, even a refusal, is the same whatever the history and whatever another painter's token is.
-- A stroke leaves each tile the same whoever draws it, and updates are made from the picture alone. This says nothing of timing, or of what a strike or an UNDO shows (NOTES.md).
+- Only a connection that's signed in as a moderator can strike, enroll, inspect, survey or preview.
+- A connection only becomes a painter's or a moderator's by giving their token. Checking a moderator's token is left to the library.
+- Given the same picture, the answer to CHECK_PAINT, a stroke or UNDO doesn't depend on who painted it, or on other painters' tokens. Nor does a refusal.
+- A stroke leaves each tile the same whoever draws it, and updates are made from the picture alone.
+- Timing isn't covered, and **the shape of what was struck or undone isn't secret.** An onlooker can still trace it afterward.
 
 **Places,** which are how connections are limited:
-- Each onlooker holds one of the onlookers' places, each painter's connection holds one of its token's, and no other connection holds any.
+- Each onlooker holds one of the onlookers' places, each painter's connection holds one of its token's 8, and no other connection holds any.
 - No more places are held than the limits allow, so onlookers never have all the room. A place is only refused if one more would be too many.
 - Giving a place back frees that one and no other.
-- A refused request leaves its caller signed in as they were, and watching if they were.
-- A pan, a signed-in caller's WATCH, a moderator's SIGN_IN and a repeated one are never refused for want of a place.
+- A refused request leaves its caller signed in and watching as they were, except that `malformed` and `bad_token` close the connection.
+- Nobody needs a free place to pan, to watch while signed in, to repeat their SIGN_IN or to sign in as a moderator. But a full server turns away every new connection, even a moderator's.
 
 ## What's only tested
 
