@@ -24,3 +24,30 @@ README.md or NOTES.md names each of these, and each could hurt a user.
 
 ### Also noticed
 A strike sent just after a line of 500 pixels or more, or just after startup, takes 1 s where it otherwise takes 50 ms, even if it removes nothing. Its answer is right.
+
+## 2027-01-07, a second look at the same code
+
+**No bug found.** This review kept to what the one above didn't try. Its five gaps are still open.
+
+### What was tried
+All on the built server. The disk's size and its errors were faked at the system calls.
+- A disk that filled up, and one where another program also took the store's reserve, each with and without a kill. Every strike finished once it had room, with the right marks left.
+- 24 failed syncs among 300 lines and 150 undos. A viewer's picture and the paint agreed with the replies, before and after a kill.
+- A folder from the first build that recorded its saved types, killed during a strike. It opened, the strike finished, and its tokens worked.
+- A folder reached through a link, replaced while in use, copied eight times while lines were drawn, put together from two backups, or missing a part. The server refused to write, wouldn't start, or showed a picture that agreed with its survey.
+- Twelve SIGTERMs, each with 60 pipelined lines and seven large surveys. The lines that were saved were just those that got DRAWN.
+- 47 onlookers and a painter's 8 watching connections that vanished without closing. Their places came back in about three and a half minutes.
+- Surveys that paged through 1,000 painters, 500 strikes at once, and 94 surveys of two million marks while lines were drawn and undone.
+- One dot drawn and undone 44,000 times, and one line 1,500 times, with no slowing. Strikes of a million marks in columns (18 s) and in one stacked line (44 s). Nine million scattered marks drawn and struck in 64 MB, with a restart (about 8 minutes to strike).
+- Floods of refused requests, 1,000 onlookers arriving with full-screen views, and 10,000 watching one busy tile. A moderator always got in and struck.
+- Odd values of `MODERATORS`, `--paint` and `--refill`, and a ration that changed between starts.
+
+### For the owner to decide
+NOTES.md or PROTOCOL.md names each of these, and each could hurt a user.
+1. **Enrolling a newcomer under a name that's taken locks its owner out, with no warning.** With ann signed in, a moderator enrolled "ann" and got an ordinary ENROLLED. The first ann then got `bad_token`. The newcomer has her paint and her name, so a strike of the newcomer for all time would remove her work for good. No request is meant for asking whether a name is taken, though a PREVIEW of it tells. Should replacing a token be a request of its own?
+2. **Once a full disk's reserve is gone, a strike stops halfway and its moderator isn't told.** A strike of 614,400 marks stopped with 309,248 still showing. For five minutes its connection got no reply, to that or to the next request, and only the log said why. It finished 11 s after there was room. Should the moderator be told that it's held up?
+
+### Also noticed
+- The 1 s wait before a strike, noticed above, adds up on a busy canvas. While someone drew a line of 600 pixels twice a second, 100 strikes of 10 marks each, sent on one connection, took 72 s and not 5 s. Dots and short lines didn't slow them.
+- With 10,000 onlookers on a tile that was being painted, a dot took up to 1.5 s, a strike of 4,000 marks took 5 s and not 0.4 s, and the largest survey of an empty area took 13 s and not 0.07 s.
+- A frame that's begun has to arrive within 30 s, or the connection is closed, even if it's signed in and watching. PROTOCOL.md's limits don't mention that.
