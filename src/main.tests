@@ -2,7 +2,7 @@
 import codec
 import tasks
 import server/scenarios {
-  becomes_true, checkpoint, close, count_writes_containing, main_host, move_clock, power_loss,
+  becomes_true, checkpoint, close, count_writes_containing, kill, main_host, move_clock, power_loss,
   send_sigterm, set_disk_fault, start, wait,
 }
 import /test/support/client { Message, Rectangle, Screen, TileVersion }
@@ -79,6 +79,34 @@ test "a name has one spelling" {
     }
 
     expect send("mod", client.enroll("a-0_".repeat(8))) is [:enrolled(_)]
+  })
+}
+
+test "a name that's taken isn't enrolled again, and its painter keeps their token" {
+  with_server(paint: 100_000, () => {
+    token = enroll("ann")
+    connect_as("ann", token)
+    expect send("ann", client.line(12, 0, 0, 9, 0)) == [:drawn(10, 99_990)]
+    expect send("mod", client.enroll("ann")) == [:refused("name_taken")]
+    expect send("ann", client.dot(12, 0, 5)) == [:drawn(1, 99_989)]
+    expect marks_at(0, 5) == [("ann", 12)]
+
+    kill()
+    start([])
+    connect_as("ann again", token)
+  })
+}
+
+test "of two moderators who enroll a name at once, one gets a token that works" {
+  with_server(() => {
+    connect_as("other mod", moderator_token)
+    replies = simulate(
+      only: [],
+      () => tasks.map(["mod", "other mod"], moderator => send(moderator, client.enroll("cy"))),
+    ).join([])
+    expect replies.count(reply => reply == :refused("name_taken")) == 1
+    :enrolled(token) = replies[if replies[0] is :refused(_) { 1 } else { 0 }] else panic("no token")
+    connect_as("cy", token)
   })
 }
 
