@@ -45,6 +45,7 @@ pub fn new_token() -> Text { codec.hex(Random.bytes(token_random_bytes)) }
 // Adds a painter, or replaces the token of one who is already enrolled and leaves their paint
 // alone.
 pub fn Painters.enroll(edit self, name: Name, token: Str, ration: Ration, now: Moment) {
+  claim @keeps_tokens(old self)
   claim @by_name.differs_only_at(old @by_name, name)
   claim @allowance_of(name) == ((old self).allowance_of(name) else Allowance.full(ration, now))
 
@@ -70,6 +71,14 @@ pub fn Painters.sign_in(self, token: Str) -> Badge? {
 // Whether the badge was given for the token that its painter has now.
 pub spec fn Painters.honors(self, badge: Badge) -> Bool {
   @by_name.row(badge.name) is some(painter) and painter.token_hash == badge.token_hash
+}
+
+// Whether every token that worked in `before` still does. Each method that edits the table claims
+// this.
+spec fn Painters.keeps_tokens(self, before: Painters) -> Bool {
+  every badge: Badge {
+    if before.honors(badge) { @honors(badge) }
+  }
 }
 
 fn Painters.holder_of(self, badge: Badge) -> Painter {
@@ -125,6 +134,7 @@ pub fn Painters.charge(edit self, badge: Badge, cost: Size, ration: Ration, now:
     succeeds and result == had - cost and @paint_of(badge.name, ration, now) == result
   }
 
+  claim @keeps_tokens(old self)
   claim @by_name.differs_only_at(old @by_name, badge.name)
 
   // What's saved is the allowance that `after_spending` vouches for.
