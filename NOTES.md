@@ -19,6 +19,7 @@
 13. If nothing else is painted, undone or struck in between, STRIKE_AREA leaves exactly the picture that PREVIEW showed, and removes the number of marks that both PREVIEW and SURVEY gave.
 14. A stroke is taken back whole or not at all, even in a crash, and only by its own painter.
 15. UNDO never changes how much paint anyone has.
+16. A painter's token only stops working when a moderator asks to replace it.
 
 ## Other rules
 - Anyone may watch, but only a moderator enrolls a painter, since a new name is a new allowance.
@@ -29,12 +30,12 @@
 - Four surveys or previews run at a time, and any more wait their turn. The moderator's own view is brought up to date just before the reply, and not meanwhile.
 - A long survey or preview gets `try_later` if the store can't keep its moment, as may happen while it compacts its files or the disk is nearly full.
 - Onlookers may see which pixels a strike or an UNDO changed, trace its shape and guess its size, but never get a name.
-- A strike gives no paint back, and doesn't ban. To lock a vandal out, enroll their name again and keep the new token.
+- A strike gives no paint back, and doesn't ban. To lock a vandal out, replace their token and keep the new one.
 - Marks that others made stay as they are, even where a struck or undone line was what bounded their fill.
 - A pixel that changed and then changed back still counts as changed, in an update and in its size.
 - If the server's clock is set back, a painter's paint doesn't refill until it reaches the time of their last stroke again, even if the clock had been fast. A strike doesn't wait for the clock.
 - A frame is refused for its first fault. So one with a field that's out of range gets `out_of_range`, and keeps its connection, even if it's also the wrong size.
-- On a full disk, strokes and UNDO are refused, but enrolling and striking work while the store's reserve lasts.
+- On a full disk, strokes and UNDO are refused, but enrolling, replacing a token and striking work while the store's reserve lasts.
 - No room is kept for moderators alone. They share with painters the quarter that onlookers leave.
 - Replacing a token doesn't close its connections. They count as signed in, and can watch, until they send a stroke, UNDO or CHECK_PAINT.
 - A caller whose WATCH or SIGN_IN is refused gets no more than their first 10 seconds.

@@ -47,6 +47,7 @@ A `color` is a `u8` from this palette, and a pixel with no marks has color 0.
 | `13` | SURVEY | `area`, `from: time`, `until: time`, `after: text` | a moderator | SURVEYED |
 | `14` | PREVIEW | `area`, `from: time`, `until: time`, `painter: text` | a moderator | PREVIEWED |
 | `15` | STRIKE_AREA | `area`, `from: time`, `until: time`, `painter: text` | a moderator | STRUCK |
+| `16` | REPLACE_TOKEN | `name: text` | a moderator | ENROLLED |
 
 - **SIGN_IN** makes the connection a painter's or a moderator's, in place of what it was.
 - **CHECK_PAINT** asks how much paint the painter has. They start with HELLO's `capacity`, and get a unit back every `refill_ms`, up to that much.
@@ -55,7 +56,8 @@ A `color` is a `u8` from this palette, and a pixel with no marks has color 0.
 - **LINE** is a stroke of up to 4,096 pixels. It has the nearest pixel at each step along its longer side, including both ends, and a tie goes to the higher coordinate.
 - **FILL** is a stroke over the pixels of `start`'s color that are joined to it by their sides. It's refused if there are more of them than `limit`, which is from 1 to 4,096.
 - **UNDO** takes back the last stroke that was accepted on this connection, or whatever strikes have left of it. Its marks are gone for good, and each of its pixels shows its latest surviving mark. That's the color that it had just before the stroke, unless it has been painted over since, or the mark beneath has been struck or undone. UNDO costs no paint and gives none back. It goes back one step only, and has no time limit. The stroke is forgotten once it's undone, the connection ends, or the connection signs in with a different token, but not when a request is refused. A replaced token gets `bad_token`, even with nothing to undo. On a full disk, it's refused as a stroke is.
-- **ENROLL** adds a painter, whose name is 1 to 32 of `a-z`, `0-9`, `_` and `-`. If the name is already enrolled, it gets a new token, and the old one stops working, even on open connections. Its paint stays as it was.
+- **ENROLL** adds a painter, whose name is 1 to 32 of `a-z`, `0-9`, `_` and `-`. A name that's already enrolled gets `name_taken`. So may an ENROLL that's sent again after `unconfirmed` or a lost reply, and REPLACE_TOKEN then gives the newcomer a token.
+- **REPLACE_TOKEN** gives an enrolled painter a new token, and the old one stops working, even on open connections. Their paint and their marks stay as they were.
 - **INSPECT** lists a pixel's latest 100 marks, with the latest first.
 - **STRIKE** removes the marks that a painter has made so far in a span, which includes both of its ends. For all time, use 0 to 2^48. Each pixel then shows its latest surviving mark. The reply comes when the strike is finished. A large one goes a few strokes at a time, and carries on after a disconnection or a restart.
 - **SURVEY** lists the painters who have surviving marks in the area and the span, covered or not. It gives the first 100 whose names come after `after` in byte order, and `more` is 1 if others follow, or else 0. `after` is empty or any valid name, enrolled or not. For each painter, `marks` is how many such marks they have, `showing` is how many of those are their pixel's latest surviving mark, of any painter or time, and `first` and `last` are the lowest and highest of those marks' times.
@@ -91,6 +93,7 @@ SURVEY and PREVIEW change nothing, and no viewer is sent anything for them. Each
 | 8 | too_large | The line or the fill has more pixels than its limit. |
 | 9 | no_such_painter | Nobody is enrolled with that name. |
 | 10 | nothing_to_undo | The connection has no stroke to take back. |
+| 11 | name_taken | Someone is already enrolled with that name. |
 
 A refused request changes nothing, unless the reason is `unconfirmed`.
 

@@ -1,6 +1,6 @@
 # Community Pixel Canvas
 
-A TCP server for one shared picture, 65,536 pixels each way, in 16 colors. Anyone can watch a rectangle of it. Painters send dots, lines and flood fills, and pay for each pixel from an allowance that slowly refills. They can undo their last stroke, but don't get its paint back. Moderators enroll painters, see who painted a pixel or an area, and strike a vandal's work over a span of time. A strike covers the whole canvas, or just one area, which they can preview first. [PROTOCOL.md](PROTOCOL.md) describes the binary protocol.
+A TCP server for one shared picture, 65,536 pixels each way, in 16 colors. Anyone can watch a rectangle of it. Painters send dots, lines and flood fills, and pay for each pixel from an allowance that slowly refills. They can undo their last stroke, but don't get its paint back. Moderators enroll painters, replace their tokens, see who painted a pixel or an area, and strike a vandal's work over a span of time. A strike covers the whole canvas, or just one area, which they can preview first. [PROTOCOL.md](PROTOCOL.md) describes the binary protocol.
 
 ## Running it
 
@@ -102,7 +102,8 @@ These limits apply to every rule below:
 - Catching up sends an update for every tile in view that needs one, provided that the index of changed tiles misses none. That index is only tested, and so is when a connection catches up.
 
 **Roles and secrets:**
-- Only a connection that's signed in as a moderator can strike, enroll, inspect, survey or preview.
+- Only a connection that's signed in as a moderator can strike, enroll, replace a token, inspect, survey or preview.
+- Enrolling a name that's taken is refused, and changes nothing. Neither enrolling nor paying for a stroke stops any token from working. A token is only replaced when a moderator sends REPLACE_TOKEN with that painter's name.
 - A connection only becomes a painter's or a moderator's by giving their token. Checking a moderator's token is left to the library.
 - Given the same picture, the answer to CHECK_PAINT, a stroke or UNDO doesn't depend on who painted it, or on other painters' tokens. Nor does a refusal.
 - A stroke leaves each tile the same whoever draws it, and updates are made from the picture alone.

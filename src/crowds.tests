@@ -30,16 +30,19 @@ fn with_room(room: Int, scenario: fn(Tokens)) {
       "1h",
       "MODERATORS=mod:{moderator_token}",
     ],
-    () => scenario(Tokens { ann: enroll("ann"), bob: enroll("bob") }),
+    () => scenario(Tokens {
+      ann: new_token(client.enroll("ann")),
+      bob: new_token(client.enroll("bob")),
+    }),
   )
 }
 
 fn signed_in(token: Str) -> Caller { Caller(port, client.sign_in(token)) }
 
-// Has a moderator connect, enroll a painter and leave. Returns the painter's token.
-fn enroll(name: Str) -> Text {
+// Has a moderator connect, ask for a painter's token and leave.
+fn new_token(request: List<u8>) -> Text {
   var moderator = signed_in(moderator_token)
-  :enrolled(token) = moderator.ask(client.enroll(name)) else panic("the painter wasn't enrolled")
+  :enrolled(token) = moderator.ask(request) else panic("no token was given")
   leave(moderator, :hang_up)
   token
 }
@@ -275,7 +278,7 @@ test "eight of twenty get a painter's places at once, and eight more once they h
 test "a new token has places of its own, and a moderator's needs none" {
   with_room(40, tokens => {
     var earlier = all_eight(tokens.ann)
-    token = enroll("ann")
+    token = new_token(client.replace_token("ann"))
     _later = all_eight(token)
     var ninth = Caller.greet(port)
     expect ninth.ask(client.sign_in(token)) == try_later
@@ -319,7 +322,7 @@ type Step =
   | ask(wish: Wish, present: Few, arriving: Few)  // They all ask at the same moment.
   | leave(which: Few, ending: Ending)
   | linger
-  | enroll_ann_again
+  | replace_anns_token
 
 type Steps = List<Step> where it.size <= 12
 
@@ -379,7 +382,9 @@ fn Crowd.ask(edit self, wish: Wish, present: Size, arriving: Size) {
 fn Crowd.take_step(edit self, step: Step) {
   match step {
     :ask(wish, present, arriving) => @ask(wish, present, arriving)
-    :enroll_ann_again => if @guests.size < @room { @tokens.ann = enroll("ann") }
+    :replace_anns_token => if @guests.size < @room {
+      @tokens.ann = new_token(client.replace_token("ann"))
+    }
     :linger => {
       wait(11s)
       for edit guest in @guests {

@@ -26,6 +26,7 @@ claim never uses drawing.draw except [talk.Session.respond]
 claim never uses drawing.undo except [talk.Session.respond]
 claim never uses strikes.begin except [talk.Session.respond]
 claim never uses Painters.enroll except [talk.Session.respond]
+claim never uses Painters.replace_token except [talk.Session.respond]
 claim never uses History.latest_marks except [talk.Session.respond]
 claim never uses History.marks_in_column except [talk.Session.respond]
 

@@ -7,7 +7,8 @@ import server/scenarios {
 }
 import /test/support/client { Message, Rectangle, Screen, TileVersion }
 import ./scenes {
-  connect, connect_as, enroll, join, look, marks_at, moderator_token, receive, send, send_last,
+  connect, connect_as, enroll, join, look, marks_at, moderator_token, receive, replace_token, send,
+  send_last,
 }
 
 with scenarios
@@ -110,9 +111,40 @@ test "of two moderators who enroll a name at once, one gets a token that works" 
   })
 }
 
-test "enrolling a painter again replaces their token, even across a power failure" {
+test "a painter whose token is replaced keeps their paint and their work" {
+  with_server(paint: 100_000, () => {
+    join(["ann"])
+    expect send("ann", client.line(12, 0, 0, 9, 0)) is [:drawn(..)]
+    token = replace_token("ann")
+    expect send_last("ann", client.dot(12, 0, 5)) == [:refused("bad_token")]
+    connect_as("ann again", token)
+    expect send("ann again", client.check_paint()) == [:paint(99_990)]
+    expect look("ann again", corner).count(12) == 10
+  })
+}
+
+test "replacing a token needs a moderator, and a painter who exists" {
   with_server(() => {
-    (first_token, second_token) = (enroll("ann"), enroll("ann"))
+    join(["ann", "bob"])
+    connect("onlooker")
+    _ = look("onlooker", corner)
+    for (connection, name, reason) in [
+      ("mod", "cy", "no_such_painter"),
+      ("mod", "Ann", "out_of_range"),
+      ("bob", "ann", "forbidden"),
+      ("onlooker", "ann", "forbidden"),
+    ] {
+      expect send(connection, client.replace_token(name)) == [:refused(reason)]
+    }
+
+    expect send("ann", client.check_paint()) == [:paint(100)]
+    join(["cy"])
+  })
+}
+
+test "a token stays replaced across a power failure" {
+  with_server(() => {
+    (first_token, second_token) = (enroll("ann"), replace_token("ann"))
     power_loss()
     start([])
     connect_as("ann", second_token)
@@ -162,7 +194,7 @@ test "neither a new token nor a restart gives paint back" {
   with_server(() => {
     join(["ann"])
     _ = send("ann", dots(3, 0))
-    token = enroll("ann")
+    token = replace_token("ann")
     power_loss()
     start([])
     connect_as("ann again", token)
@@ -199,7 +231,7 @@ test "only a painter can draw, and only a moderator can see who did" {
 test "a replaced token stops working on a connection that was already open" {
   with_server(() => {
     join(["ann"])
-    _ = enroll("ann")
+    _ = replace_token("ann")
     request = each(
       client.dot(1, 0, 0),
       client.check_paint(),
@@ -628,7 +660,8 @@ test "a vandal can be locked out and struck on a full disk" {
     join(["vandal"])
     _ = send("vandal", client.line(9, 0, 0, 39, 0))
     fill_disk()
-    _ = enroll("vandal")
+    _ = replace_token("vandal")
+    _ = enroll("newcomer")
     expect send("mod", client.strike_everything("vandal")) == [:struck(40)]
     expect send("mod", client.strike_everything("vandal")) == [:struck(0)]
     expect look("mod", corner).count(9) == 0
@@ -658,6 +691,7 @@ fn seen_by_outsiders(world: Str, under: Str, over: Str) -> List<Message> {
     client.preview("ann", corner),
     client.strike_area("ann", corner),
     client.enroll("ann"),
+    client.replace_token("ann"),
     client.check_paint(),
     client.undo(),  // The second time, this takes back a dot from under the others' marks.
     client.fill(4, 0, 0, 1),  // The refusals come first, while the others' marks are on top.
@@ -689,7 +723,7 @@ test "an outsider is sent the same, whoever painted and whatever the tokens are"
 test "a token is never logged or saved, even when it's refused or the disk fails" {
   with_server(() => {
     since = checkpoint()
-    (replaced, token) = (enroll("annabel"), enroll("annabel"))
+    (replaced, token) = (enroll("annabel"), replace_token("annabel"))
     connect_as("ann", token)
     expect send("ann", client.dot(1, 0, 0)) is [:drawn(..)]
     expect send("mod", client.sign_in(moderator_token)) == [:ok]
@@ -708,7 +742,7 @@ test "a token is never logged or saved, even when it's refused or the disk fails
 
 test "each token is 16 new random bytes" {
   with_server(() => {
-    tokens = [enroll("ann"), enroll("ann"), enroll("bob")]
+    tokens = [enroll("ann"), replace_token("ann"), enroll("bob")]
     start(["DATA=other"])
     close("mod")
     connect_as("mod", moderator_token)

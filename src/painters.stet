@@ -42,20 +42,32 @@ pub spec fn Badge.is_for(self, token: Str) -> Bool { @token_hash == sha256.sha25
 
 pub fn new_token() -> Text { codec.hex(Random.bytes(token_random_bytes)) }
 
-// Adds a painter, or replaces the token of one who is already enrolled and leaves their paint
-// alone.
 pub fn Painters.enroll(edit self, name: Name, token: Str, ration: Ration, now: Moment) {
   claim @keeps_tokens(old self)
   claim @by_name.differs_only_at(old @by_name, name)
-  claim @allowance_of(name) == ((old self).allowance_of(name) else Allowance.full(ration, now))
-
-  // The painter's earlier tokens stop working.
-  claim every badge: Badge {
-    if badge.name == name { @honors(badge) == badge.is_for(token) }
+  claim if (old self).allowance_of(name) is none {
+    succeeds and @allowance_of(name) == Allowance.full(ration, now) and @has_token(name, token)
+  } else {
+    fails :name_taken and identical(self, old self)
   }
 
-  allowance = @by_name.get(name)?.allowance else Allowance.full(ration, now)
+  if @has(name) { fail Refusal.name_taken }
+  allowance = Allowance.full(ration, now)
   @by_name.put(name, Painter { token_hash: sha256.sha256(token), allowance })
+}
+
+// The painter's earlier token stops working, and their paint is left alone.
+pub fn Painters.replace_token(edit self, name: Name, token: Str) {
+  claim @by_name.differs_only_at(old @by_name, name)
+  claim @allowance_of(name) == (old self).allowance_of(name)
+  claim if (old self).allowance_of(name) is none {
+    fails :no_such_painter
+  } else {
+    succeeds and @has_token(name, token)
+  }
+
+  painter = @by_name.get(name) else fail Refusal.no_such_painter
+  @by_name.put(name, Painter { ..painter, token_hash: sha256.sha256(token) })
 }
 
 pub fn Painters.has(self, name: Name) -> Bool { @by_name.has(name) }
@@ -73,8 +85,15 @@ pub spec fn Painters.honors(self, badge: Badge) -> Bool {
   @by_name.row(badge.name) is some(painter) and painter.token_hash == badge.token_hash
 }
 
+// Whether this token works for the painter, and no other does.
+spec fn Painters.has_token(self, name: Name, token: Str) -> Bool {
+  every badge: Badge {
+    if badge.name == name { @honors(badge) == badge.is_for(token) }
+  }
+}
+
 // Whether every token that worked in `before` still does. Each method that edits the table claims
-// this.
+// this, apart from `replace_token`.
 spec fn Painters.keeps_tokens(self, before: Painters) -> Bool {
   every badge: Badge {
     if before.honors(badge) { @honors(badge) }

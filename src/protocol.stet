@@ -26,6 +26,7 @@ pub type Request =
   | draw(Stroke)
   | undo
   | enroll(Name)
+  | replace_token(Name)
   | inspect(Point)
   | strike(Target)
   | survey(Query)
@@ -68,6 +69,7 @@ fn read_request(edit fields: Cursor) -> Request {
     0x13 => :survey(read_query(edit fields))
     0x14 => :preview(read_area_target(edit fields, max_preview_size))
     0x15 => :strike(read_area_target(edit fields, max_area_size))
+    0x16 => :replace_token(read_name(edit fields))
     else => fail Refusal.malformed
   }
 }

@@ -11,4 +11,5 @@ pub table Refusal | code: u8 {
   too_large       | 8   // The line or the fill has more pixels than its limit.
   no_such_painter | 9   // Nobody is enrolled with that name.
   nothing_to_undo | 10  // The connection has no stroke to take back.
+  name_taken      | 11  // Someone is already enrolled with that name.
 }

@@ -42,6 +42,12 @@ pub fn enroll(name: Str) -> Text {
   token
 }
 
+// Likewise, but for a painter who is already enrolled.
+pub fn replace_token(name: Str) -> Text {
+  [:enrolled(token)] = send("mod", client.replace_token(name)) else panic("no token was given")
+  token
+}
+
 // Enrolls each painter, and signs them in on a connection with their name.
 pub fn join(names: [Str]) {
   for name in names { connect_as(name, enroll(name)) }

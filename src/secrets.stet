@@ -16,7 +16,12 @@ pub data Secrets { history: History, painter: Name, token: Text }
 fn with_secrets(state: State, secrets: Secrets, ration: Ration, now: Moment) -> State {
   var other = copy state
   other.history = copy secrets.history
-  other.painters.enroll(secrets.painter, secrets.token, ration, now)
+  other.painters.enroll(secrets.painter, secrets.token, ration, now) catch _ {
+    other.painters.replace_token(secrets.painter, secrets.token) catch _ {
+      panic("the name is taken")
+    }
+  }
+
   other
 }
 

@@ -9,7 +9,7 @@ const plenty = Ration { capacity: 1000, refill_interval: 1s }
 fn at(second: Int) -> Moment { Moment.from_seconds(second) }
 
 fn State.draw(edit self, painter: Name, shape: Shape, color: Color, second: Int) {
-  @painters.enroll(painter, painter, plenty, at(0))
+  if not @painters.has(painter) { @painters.enroll(painter, painter, plenty, at(0)) }
   badge = @painters.sign_in(painter) else panic("the painter was enrolled")
   _ = drawing.draw(edit self, badge, Stroke { shape, color }, plenty, at(second))
 }

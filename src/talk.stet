@@ -178,12 +178,16 @@ fn Session.respond(
   spec is_moderator = old @role is :moderator(_)
   claim before strikes.begin(_, _, _, _, _) { is_moderator }
   claim before Painters.enroll(_, _, _, _, _) { is_moderator }
+  claim before Painters.replace_token(_, _, _) { is_moderator }
   claim before History.latest_marks(_, _, _) { is_moderator }
   claim before History.marks_in_column(_, _, _) { is_moderator }
   claim if succeeds
       and result is :struck(_) | :enrolled(_) | :marks(_) | :surveyed(_) | :previewed(_) {
     is_moderator
   }
+
+  // A token is only replaced by a request to replace that painter's.
+  claim before Painters.replace_token(_, name, _) { request == :replace_token(name) }
 
   // What's drawn or struck is what was asked for, and a caller only draws under their own badge.
   claim before strikes.begin(_, _, _, target, _) { request == :strike(target) }
@@ -252,6 +256,7 @@ fn Session.respond(
       :ok
     }
     :enroll(name) => enroll(@moderator(), name, setup.ration)
+    :replace_token(name) => replace_token(@moderator(), name)
     :inspect(point) => inspect(@moderator(), point)
     :strike(target) => {
       id = begin_strike(@moderator(), target)
@@ -326,8 +331,19 @@ fn enroll(moderator: Moderator, name: Name, ration: Ration) -> Reply {
   token = painters.new_token()
   database.change(rules.no_caller(), (state, tx) => {
     state.painters.enroll(name, token, ration, tx.now)
-    tx.allow_when_full()  // Replacing a token is how a vandal is locked out.
+    tx.allow_when_full()
     tx.log_after_commit("{moderator.name} enrolled {name}")
+  })
+
+  :enrolled(token)
+}
+
+fn replace_token(moderator: Moderator, name: Name) -> Reply {
+  token = painters.new_token()
+  database.change(rules.no_caller(), (state, tx) => {
+    state.painters.replace_token(name, token)
+    tx.allow_when_full()  // This is how a vandal is locked out.
+    tx.log_after_commit("{moderator.name} replaced the token of {name}")
   })
 
   :enrolled(token)

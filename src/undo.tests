@@ -4,8 +4,8 @@ import server/scenarios { close, kill, main_host, power_loss, set_disk_fault, st
 import /test/support/client { Message, Rectangle, Screen }
 import ./main
 import ./scenes {
-  connect, connect_as, enroll, look, marks_at, moderator_token, receive, send, send_and_await,
-  send_last,
+  connect, connect_as, enroll, look, marks_at, moderator_token, receive, replace_token, send,
+  send_and_await, send_last,
 }
 
 with scenarios
@@ -162,7 +162,7 @@ test "a stroke belongs to its connection, until that signs in with another token
 test "a stroke is forgotten on signing in as a moderator, or with the painter's next token" {
   with_two_lines(tokens => {
     expect send("ann", client.sign_in(moderator_token) + client.sign_in(tokens.ann)) == [:ok, :ok]
-    expect send("bob", client.sign_in(enroll("bob"))) == [:ok]
+    expect send("bob", client.sign_in(replace_token("bob"))) == [:ok]
     for name in ["ann", "bob"] { expect send(name, client.undo()) == [nothing_to_undo] }
     expect lines_on(picture()) == both_lines
   })
@@ -185,7 +185,7 @@ test "UNDO needs a painter with a current token, and has no fields" {
     for name in ["onlooker", "mod"] { expect send(name, client.undo()) == [:refused("forbidden")] }
     expect send_last("ann", client.frame([0x07, 0])) == [:refused("malformed")]
 
-    token = enroll("bob")
+    token = replace_token("bob")
     expect send_last("bob", client.undo()) == [:refused("bad_token")]
     connect_as("bob again", token)
     expect send("bob again", client.undo()) == [nothing_to_undo]

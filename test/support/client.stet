@@ -47,6 +47,8 @@ pub fn undo() -> List<u8> { frame([0x07]) }
 
 pub fn enroll(name: Str) -> List<u8> { frame(concat([[0x10], sized(name)])) }
 
+pub fn replace_token(name: Str) -> List<u8> { frame(concat([[0x16], sized(name)])) }
+
 pub fn inspect(x: Int, y: Int) -> List<u8> { frame(concat([[0x11], shorts([x, y])])) }
 
 pub fn strike(painter: Str, from: u64, until: u64) -> List<u8> {
