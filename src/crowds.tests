@@ -218,6 +218,60 @@ test "whatever a stranger sends, the last connection is free for a moderator aft
   })
 }
 
+test "strangers who keep coming back don't keep a moderator out, or cost an onlooker their place" {
+  set_time_limit(120s)
+  with_room(64, tokens => {
+    var audience = onlookers(48), strangers = newcomers(16)
+    visit =
+      concat([client.greeting, client.sign_in(moderator_token), client.strike_everything("bob")])
+    for _ in 0..24 {
+      var moderator = Caller.knock(port, visit)
+      expect moderator.replies(3) is [:hello(..), :ok, :struck(0)]
+      leave(moderator, :hang_up)
+      wait(900ms)
+      for edit stranger in strangers {
+        if not stranger.is_open() { stranger = Caller.knock(port, client.greeting) }
+      }
+
+      wait(50ms)
+    }
+
+    var ann = signed_in(tokens.ann)
+    ann.draw([client.dot(5, 1, 2)], 1)
+    for edit onlooker in audience {
+      expect onlooker.receive() == []
+      expect onlooker.screen.color_at(1, 2) == 5
+    }
+  })
+}
+
+test "the earliest stranger makes way for a newcomer, until everyone is signed in or watching" {
+  with_room(64, tokens => {
+    var settled = onlookers(48)
+    settled.append(all_eight(tokens.ann))
+    settled.append(List.filled_by(6, _ => signed_in(tokens.bob)))
+
+    var first = Caller.greet(port)
+    expect first.ask(client.watch(corner)) == try_later
+    wait(1s)
+    var second = Caller.greet(port)
+    wait(1s)
+    expect first.ask(client.watch(corner)) == try_later
+
+    var newcomer = Caller.knock(port, client.greeting)
+    expect newcomer.replies(1) is [:hello(..)]
+    wait(50ms)
+    expect not first.is_open()
+    expect second.ask(client.sign_in(tokens.bob)) == :ok
+    expect newcomer.ask(client.sign_in(tokens.bob)) == :ok
+
+    expect send_last("next", client.greeting) == [try_later]
+    for edit caller in settled { expect caller.is_open() }
+    expect second.is_open()
+    expect newcomer.is_open()
+  })
+}
+
 // ## A painter's connections
 
 fn all_eight(token: Str) -> List<Caller> { List.filled_by(8, _ => signed_in(token)) }

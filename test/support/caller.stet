@@ -4,9 +4,16 @@ import ./client { Message, Screen }
 
 pub type Caller { pub socket: net.Conn, input: List<u8> = [], pub screen: Screen = Screen() }
 
+// Connects and sends `bytes`, without waiting to be let in.
+pub fn Caller.knock(port: net.Port, bytes: [u8]) -> Caller {
+  caller = Caller { socket: net.connect("127.0.0.1", port) }
+  _ = Net.write(caller.socket, bytes)
+  caller
+}
+
 // Connects, and sends nothing but the greeting.
 pub fn Caller.greet(port: net.Port) -> Caller {
-  var caller = Caller { socket: net.connect("127.0.0.1", port) }
+  var caller = Caller.knock(port, [])
   if caller.ask(copy client.greeting[..]) is not :hello(..) { panic("a caller wasn't let in") }
   caller
 }
