@@ -218,6 +218,24 @@ test "whatever a stranger sends, the last connection is free for a moderator aft
   })
 }
 
+// Each stranger goes on sending after the server has finished with it, and never hangs up.
+test "whatever strangers send, and however many have come, a moderator is let in at once" {
+  set_time_limit(120s)
+  (habit, greeting) = (each(Habit.all), each("PIX\u{1}", "PI", "HELO"))
+  with_room(4, _ => {
+    var audience = onlookers(3), strangers = List<Caller>()
+    for _ in 0..100 {
+      strangers.push(Caller.knock(port, concat([greeting, habit.bytes()])))
+      for stranger in strangers { _ = Net.write_some(stranger.socket, [0x7f]) }
+      wait(50ms)
+    }
+
+    var moderator = signed_in(moderator_token)
+    expect moderator.ask(client.strike_everything("ann")) == :struck(0)
+    for edit onlooker in audience { expect onlooker.is_open() }
+  })
+}
+
 test "strangers who keep coming back don't keep a moderator out, or cost an onlooker their place" {
   set_time_limit(120s)
   with_room(64, tokens => {
@@ -374,6 +392,7 @@ type Wish = watch | sign_in_as_ann | sign_in_as_bob | sign_in_as_moderator
 
 type Step =
   | ask(wish: Wish, present: Few, arriving: Few)  // They all ask at the same moment.
+  | knock(count: Few)                             // They arrive whether or not there's room.
   | leave(which: Few, ending: Ending)
   | linger
   | replace_anns_token
@@ -433,9 +452,29 @@ fn Crowd.ask(edit self, wish: Wish, present: Size, arriving: Size) {
   }
 }
 
+fn Crowd.knock(edit self) {
+  var newcomer = Caller.knock(port, client.greeting)
+  reply = newcomer.replies(1)[0]
+  wait(10ms)
+  if @guests.size == @room
+      and @guests.find_where(guest => guest.standing == Standing {}) is some(i) {
+    var earliest = @guests.remove(i)
+    expect not earliest.caller.is_open()
+  }
+
+  for edit guest in @guests { expect guest.caller.is_open() }
+  if @guests.size < @room {
+    expect reply is :hello(..)
+    @guests.push(Guest { caller: newcomer })
+  } else {
+    expect reply == try_later
+  }
+}
+
 fn Crowd.take_step(edit self, step: Step) {
   match step {
     :ask(wish, present, arriving) => @ask(wish, present, arriving)
+    :knock(count) => for _ in 0..count { @knock() }
     :replace_anns_token => if @guests.size < @room {
       @tokens.ann = new_token(client.replace_token("ann"))
     }
@@ -465,6 +504,7 @@ test "a caller is refused just when they would exceed a limit, and no place is l
       crowd.guests.clear()
       wait(50ms)
       crowd.ask(wish, 0, room)
+      crowd.knock()
     }
   })
 }
