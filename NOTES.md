@@ -20,6 +20,7 @@
 14. A stroke is taken back whole or not at all, even in a crash, and only by its own painter.
 15. UNDO never changes how much paint anyone has.
 16. A painter's token only stops working when a moderator asks to replace it.
+17. Nobody who's signed in or watching is closed to make room. Short of a flood, connections that are neither never keep a newcomer out.
 
 ## Other rules
 - Anyone may watch, but only a moderator enrolls a painter, since a new name is a new allowance.
@@ -39,5 +40,6 @@
 - No room is kept for moderators alone. They share with painters the quarter that onlookers leave.
 - Replacing a token doesn't close its connections. They count as signed in, and can watch, until they send a stroke, UNDO or CHECK_PAINT.
 - A caller whose WATCH or SIGN_IN is refused gets no more than their first 10 seconds.
+- A caller who's turned away, or whose connection is closed for `malformed` or `bad_token`, may be reset if they're still sending half a second later.
 - A client that reads none of what it's being sent for a minute is disconnected.
 - History is kept until it's struck or undone, so the data folder keeps growing, by roughly 100 bytes a mark, and over 1 KB for each tile that's painted on.

@@ -8,9 +8,9 @@ Each request gets one reply, in order, and a client needn't wait for it before s
 
 ## Limits on connections
 
-A connection that's neither signed in nor watching 10 seconds after it was let in is closed, whatever it has sent. One that's silent for five minutes is closed too, unless it's watching. No frame says why.
+A connection that's neither signed in nor watching 10 seconds after it was let in is closed, whatever it has sent. One that's silent for five minutes is closed too, unless it's watching. A frame that's begun must arrive within 30 seconds, or its connection is closed, even if it's signed in or watching. No frame says why.
 
-A server that has no room for a connection sends REFUSED with `try_later` in place of HELLO, and closes it. There's no limit by address.
+When the server is full, a newcomer takes the room of the earliest connection that's neither signed in nor watching. That one is closed, whatever it has sent, and with no frame to say why. So send SIGN_IN or WATCH together with the greeting. If there's no such connection, the newcomer is sent REFUSED with `try_later` in place of HELLO, and is closed. There's no limit by address.
 
 An *onlooker* is a connection that's watching and isn't signed in. Onlookers may hold three quarters of the connections that the server has room for, rounded down. A WATCH that would make one too many is refused as `try_later`, and its connection stays open, so that it can sign in. Someone who's already watching can always pan, and a signed-in caller can always watch. An onlooker's place is freed when it signs in, or its connection ends.
 

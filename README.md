@@ -41,15 +41,15 @@ print(struct.unpack(">xQ", struck))                      # (10,): the marks remo
 
 ## Limits on connections
 
-The server has room for a connection for each MiB of its memory limit (`STET_MEMORY`, or else the container's or the machine's), or fewer if `ulimit -Hn` is low.
+The server has room for a connection for each MiB of its memory limit (`STET_MEMORY`, or else the container's or the machine's), or fewer if `ulimit -Hn` is low. It also sets 64 connections aside, for those that are arriving or being closed. They're on top of that room, unless `ulimit -Hn` is what limits it. Then they come out of it, but never take more than an eighth.
 
 - *Onlookers*, who watch without signing in, may hold three quarters of that room, rounded down, for as long as they like. The rest is left for painters and moderators.
-- A connection that's neither signed in nor watching after 10 seconds is closed.
+- A connection that's neither signed in nor watching after 10 seconds is closed. On a full server, the earliest such connection is closed sooner, to let a newcomer in.
 - A painter's token may be signed in on 8 connections at once. A moderator's has no limit.
 
 **On a busy server, moderators should stay signed in and watching.** No room is kept for them alone, so painters can take all that onlookers leave, and a silent connection is only kept open if it's watching. Replacing a painter's token doesn't close their connections.
 
-There's no limit by address. A flood of new connections can still fill the server, and is for a proxy or a firewall to stop.
+There's no limit by address. A flood of new connections can still keep callers out, or push them out before they sign in, and is for a proxy or a firewall to stop.
 
 ## What's proved
 
@@ -114,12 +114,18 @@ These limits apply to every rule below:
 - No more places are held than the limits allow, so onlookers never have all the room. A place is only refused if one more would be too many.
 - Giving a place back frees that one and no other.
 - A refused request leaves its caller signed in and watching as they were, except that `malformed` and `bad_token` close the connection.
-- Nobody needs a free place to pan, to watch while signed in, to repeat their SIGN_IN or to sign in as a moderator. But a full server turns away every new connection, even a moderator's.
+- Nobody needs a free place to pan, to watch while signed in, to repeat their SIGN_IN or to sign in as a moderator.
+
+**Seats,** which share out the server's room:
+- No more seats are held than there's room for.
+- A newcomer is only refused a seat if every one is *settled*, and a settled seat is never taken away. That a connection settles its seat just when it signs in or watches is only tested.
+- A newcomer only takes someone's seat if none is free, and then takes just the earliest that isn't settled.
+- Giving a seat back frees that one and no other.
 
 ## What's only tested
 
-- That the limits go by the server's real room, and that a place is given back when its connection signs in or ends. Random crowds are compared with a plain model.
-- The 10 seconds, and that a moderator really gets in past a full audience.
+- That the limits go by the server's real room, and that a place is given back when its connection signs in or ends, and a seat when it ends. Random crowds are compared with a plain model.
+- The 10 seconds, that a connection is closed when it loses its seat, and that a moderator really gets in past a full audience and strangers.
 - The bytes on the wire, the list that INSPECT gives, and a survey's `more`, `showing` and times.
 - That the index finds the changed tiles, and that a connection sends its updates promptly and before each reply. Random runs compare strokes, undos, strikes, surveys, previews and viewers with a plain model, and have a viewer pan and drop tiles while updates are on their way. Other tests have one stop reading while others paint and strike.
 - That nothing else tells an outsider a secret. One scene is played with different painters and tokens, and a visitor and a painter have to be sent the same. Another looks for tokens in the log and on the disk.
@@ -136,6 +142,7 @@ A survey of two million marks took 1 to 2 s, and other painters waited under 30 
 | In src/ | Job |
 |-|-|
 | main, talk, protocol, refusal | Startup, connections and bytes |
+| seats | Lets a newcomer in, in place of a stranger if need be |
 | places | Limits the onlookers' connections, and each painter's |
 | striker | Runs the strikes' batches in the background |
 | drawing, strikes, view | Painting, undoing, striking and watching, with no waits |

@@ -1,12 +1,11 @@
 // These tests crowd the real server, on a simulated network, disk and clock.
 import fake_net
-import net
 import tasks
-import server/scenarios { move_clock, port, set_disk_fault, wait }
+import server/scenarios { checkpoint, move_clock, port, set_disk_fault, wait }
 import /test/support/caller { Caller }
 import /test/support/client { Message, Rectangle }
 import ./main
-import ./scenes { moderator_token, send_last }
+import ./scenes { connect, moderator_token, send, send_last }
 
 with scenarios
 
@@ -66,7 +65,9 @@ fn leave(take caller: Caller, ending: Ending) {
 test "a full server turns a caller away until someone leaves" {
   with_room(4, _ => {
     var callers = List.filled_by(4, _ => signed_in(moderator_token))
-    expect send_last("fifth", client.greeting) == [:refused("try_later")]
+    since = checkpoint()
+    for name in ["fifth", "sixth"] { expect send_last(name, client.greeting) == [try_later] }
+    expect since.log_lines() == ["the server is full, so callers are turned away"]
     leave(callers.remove(0), each(Ending.all))
     _ = signed_in(moderator_token)
   })
@@ -204,15 +205,16 @@ test "whatever a stranger sends, the last connection is free for a moderator aft
   (earlier, later) = (each(Habit.all), each(Habit.all))
   with_room(4, _ => {
     _audience = onlookers(3)
-    stranger = net.connect("127.0.0.1", port)
+    var stranger = Caller.knock(port, [])
     greets_at = if earlier is :silent { each(0, 19, 22) } else { 0 }
     for half_second in 0..22 {
-      if half_second == greets_at { stranger.add(client.greeting) }
+      if half_second == greets_at { stranger.socket.add(client.greeting) }
       habit = if half_second < 19 { earlier } else { later }
-      _ = Net.write_some(stranger, habit.bytes())
+      _ = Net.write_some(stranger.socket, habit.bytes())
       wait(500ms)
     }
 
+    expect not stranger.is_open()
     var moderator = signed_in(moderator_token)
     expect moderator.ask(client.strike_everything("ann")) == :struck(0)
   })
@@ -287,6 +289,23 @@ test "the earliest stranger makes way for a newcomer, until everyone is signed i
     for edit caller in settled { expect caller.is_open() }
     expect second.is_open()
     expect newcomer.is_open()
+  })
+}
+
+test "a stranger who asks to stay just as a newcomer arrives is either told OK or closed" {
+  with_room(4, tokens => {
+    _others = List.filled_by(3, _ => signed_in(tokens.bob))
+    request = each(client.sign_in(tokens.ann), client.watch(corner))
+    connect("stranger")
+    (answer, welcome) = simulate(
+      only: [],
+      () => tasks.all(() => send("stranger", request), () => send("newcomer", client.greeting)),
+    )
+    if answer == [:ok] {
+      expect welcome == [try_later] and send("stranger", request) == [:ok]
+    } else {
+      expect answer == [] and welcome is [:hello(..)] and send("newcomer", request) == [:ok]
+    }
   })
 }
 

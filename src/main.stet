@@ -15,6 +15,7 @@ import ./history { History }
 import ./paint { Allowance, Amount, Interval, Ration }
 import ./painters { Painters }
 import ./places { Places, Register }
+import ./seats { Hall, Seating }
 import ./secrets  // so that its claims are proved
 import ./state { database }
 import ./striker
@@ -32,6 +33,9 @@ claim never uses History.marks_in_column except [talk.Session.respond]
 
 // Nothing else removes marks.
 claim never uses History.remove_marks except [strikes.run_batch, drawing.undo]
+
+// The listener's slots for connections that have no seat, since they're arriving or being closed.
+const spare_slots = 64
 
 data Options is cli.Cli {
   listen: net.Address,    // where clients connect
@@ -55,19 +59,36 @@ fn serve(address: net.Address, listening: listener.Options, setup: talk.Setup) {
   if not has_listened { tasks.quit(1) }
 }
 
+// Returns how many connections there's room for, and how many slots the listener needs. Its spare
+// ones take little memory, so they only come out of the room if open files are short.
+fn measure_room(max_connections: Int?) -> (Int, Int) {
+  seated = listener.Options {
+    ..talk.options,
+    max_connections,
+    memory_per_connection: talk.memory_per_seat,
+  }
+
+  most = seated.effective_max_connections()
+  with_spares = listener.Options { ..talk.options, max_connections: most + spare_slots }
+  slots = with_spares.effective_max_connections()
+  (min(most, slots - min(spare_slots, slots / 8)), slots)
+}
+
 // With no `max_connections`, the server has room for as many as its memory and open files allow.
 pub fn run(max_connections: Int?) {
   system.private_file_modes()  // so that this machine's other users can't read what it saves
   options = cli.read<Options>("canvas")
-  listening = listener.Options { ..talk.options, max_connections }
   setup = talk.Setup {
     moderators: config.tokens_from_env("MODERATORS"),
     ration: Ration { capacity: options.paint, refill_interval: options.refill },
     epoch: u64(Random.below(Int.max_value())),
   }
 
-  room = listening.effective_max_connections()
-  with saved_state.Store = saved_state_disk.open(database), Places = Register(room) {
+  (room, slots) = measure_room(max_connections)
+  listening = listener.Options { ..talk.options, max_connections: slots }
+  with saved_state.Store = saved_state_disk.open(database),
+      Places = Register(room),
+      Seating = Hall(room) {
     database.upkeep().run(() => serve(options.listen, listening, setup))
   }
 }

@@ -7,6 +7,7 @@ import server/auth_throttle
 import server/config
 import server/listener { Connection }
 import server/marks
+import server/rate
 import server/rules
 import server/slots
 import server/store
@@ -19,6 +20,7 @@ import ./places { Group, Place }
 import ./preview { Preview }
 import ./protocol { Reply, Request }
 import ./refusal { Refusal }
+import ./seats { Seat }
 import ./state { database, State }
 import ./strikes { Target }
 import ./survey { Query, Survey }
@@ -32,6 +34,8 @@ const max_running_reports = 4
 // How long a new caller has to sign in or watch.
 const time_to_decide = 10s
 
+const full_warnings = rate.Rate { name: "warnings of a full server", n: 1, per: 1m }
+
 // The least time between a viewer's updates, so that a busy area's changes are sent together.
 const update_interval = 50ms
 const never_woken = tasks.Notify.new()
@@ -41,9 +45,12 @@ pub const options: listener.Options = listener.Options {
   request_read_timeout: 30s,
   shutdown_timeout: 4s,
   behind_proxy: true,  // Or a limit by address shuts out a moderator who shares the onlookers'.
+  evict_when_full: :never,  // src/seats.stet decides who makes way.
   files_per_connection: 0,
-  memory_per_connection: 512 << 10,  // The most is while a whole region's tiles are being sent.
 }
+
+// The most is while a whole region's tiles are being sent.
+pub const memory_per_seat = 512 << 10
 
 // `epoch` is new at each start. The data may have been restored from a backup in between, and then
 // the version of a tile that a client has kept would stand for a different picture.
@@ -53,6 +60,7 @@ type Moderator { name: Text }
 type Role = visitor | painter(Badge) | moderator(Moderator)
 
 type Session {
+  seat: Seat,
   let_in_at: MonotonicTime,
   role: Role = :visitor,
   view: View? = none,
@@ -69,19 +77,30 @@ type Session {
 // Whether the caller has yet to sign in or watch.
 fn Session.is_undecided(self) -> Bool { @role is :visitor and @view is none }
 
-// Runs a read or a write, and ends the connection if an undecided caller's time runs out.
+// Runs a read or a write, and ends the connection if an undecided caller's time runs out or they
+// lose their seat.
 fn Session.in_time<T: Owned>(self, transfer: fn() -> T fails listener.EndReason) -> T {
   if not @is_undecided() { return transfer() }
   time_left = @let_in_at + time_to_decide - Clock.monotonic()
-  if time_left <= 0s { fail listener.EndReason.idle }  // A busy caller may never make it wait.
-  tasks.limit_waits(time_left, transfer)
+
+  // A busy caller may never make it wait.
+  if time_left <= 0s or @seat.is_lost() { fail listener.EndReason.idle }
+  tasks.cancel_when(
+    () => tasks.limit_waits(time_left, transfer),
+    () => @seat.wait_until_lost(),
+  ) catch :draining {
+    // The listener takes any canceled read for a shutdown, and would be slow to close.
+    fail if @seat.is_lost() { listener.EndReason.idle } else { listener.EndReason.draining }
+  }
 }
 
 pub fn handle_connection(edit connection: Connection, setup: Setup) {
-  var session = Session { let_in_at: Clock.monotonic() }
+  seat = seats.take_seat() else turn_away(edit connection)
+  var session = Session { seat, let_in_at: Clock.monotonic() }
   connection.mark_idle()
   if session.in_time(() => connection.read_exact(protocol.greeting.size)) != protocol.greeting {
-    return session.send(edit connection, :refused(:malformed))
+    session.send(edit connection, :refused(:malformed))
+    hang_up(edit connection)
   }
 
   session.send(edit connection, :hello(setup.ration, setup.epoch))
@@ -100,13 +119,30 @@ pub fn handle_connection(edit connection: Connection, setup: Setup) {
       }
     }
 
+    // A caller who lost their seat while their request was being read isn't told that it worked.
+    if not session.is_undecided() and not session.seat.settle() { fail listener.EndReason.idle }
+
     // Updates go first, so that a reply tells the caller that their view is up to date.
     if edit session.view is some(view) { send_updates(edit connection, edit view) }
     session.send(edit connection, reply)
 
     // The caller may be speaking another protocol, or guessing tokens.
-    if reply is :refused(:malformed | :bad_token) { return }
+    if reply is :refused(:malformed | :bad_token) { hang_up(edit connection) }
   }
+}
+
+fn turn_away(edit connection: Connection) -> never {
+  if rate.spend(full_warnings, "", 1) { Log.line("the server is full, so callers are turned away") }
+  connection.send(Reply.refused(:try_later).frame())
+  hang_up(edit connection)
+}
+
+// After `:idle`, the listener closes a connection within half a second. After a return or `:full`,
+// a caller who kept sending could hold one of its spare slots for eight seconds.
+fn hang_up(edit connection: Connection) -> never {
+  connection.flush()
+  connection.mark_idle()
+  fail listener.EndReason.idle
 }
 
 pub fn send_goodbye(socket: net.Conn, reason: listener.EndReason) {

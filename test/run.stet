@@ -141,13 +141,16 @@ fn try_full_audience(port: net.Port) {
     check(reply == if i < 48 { :ok } else { :refused("try_later") }, "three quarters may look on")
   }
 
+  var moderator = Caller(port, client.sign_in(moderator_token))
+  check(moderator.ask(client.strike_everything("ann")) == :struck(20), "a moderator can strike")
+  for i in 0..64 {
+    check(callers[i].is_open() == (i != 48), "only the earliest stranger makes way")
+  }
+
   _ = tasks.sleep(11s)
   for i in 0..64 {
     check(callers[i].is_open() == (i < 48), "only the onlookers may stay")
   }
-
-  var moderator = Caller(port, client.sign_in(moderator_token))
-  check(moderator.ask(client.strike_everything("ann")) == :struck(20), "a moderator can strike")
 }
 
 fn with_server<E>(variables: [exec.EnvVar], trial: fn(net.Port) fails E) {
