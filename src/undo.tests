@@ -234,6 +234,20 @@ test "a stroke that can't be saved leaves the one before it to be undone" {
   })
 }
 
+test "a stroke that's unconfirmed leaves nothing to undo" {
+  with_two_lines(_ => {
+    set_disk_fault(:error)
+    expect send("bob", client.dot(3, 50, 5)) == [:refused("unconfirmed")]
+    set_disk_fault(:ok)
+    wait(1m)
+    expect send("bob", client.undo()) == [nothing_to_undo]
+    expect lines_on(picture()) == both_lines
+
+    expect send("bob", client.dot(3, 60, 5) + client.undo()) is [:drawn(..), :ok]
+    expect picture().color_at(60, 5) == 0 and lines_on(picture()) == both_lines
+  })
+}
+
 // This runs many times, with a crash, a power loss or a bad disk at each write and sync in turn.
 test "whatever fails, a line is taken back whole or not at all, and a confirmed UNDO is kept" {
   set_time_limit(120s)
