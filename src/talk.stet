@@ -239,6 +239,11 @@ fn Session.respond(
   // OK means that it was undone.
   claim if succeeds and request is :undo { drawing.undo returned _ }
 
+  // UNDO never reaches back past a stroke that may have been saved.
+  claim if request is :draw(_) and fails error.Error(failure) and not failure.had_no_effect() {
+    @last_stroke is none
+  }
+
   // It remembers the last stroke that it drew, until that's undone or its role changes.
   claim if succeeds and result is :drawn(receipt) {
     @last_stroke == receipt.id
