@@ -21,12 +21,13 @@
 15. UNDO never changes how much paint anyone has.
 16. A painter's token only stops working when a moderator asks to replace it.
 17. Nobody who's signed in or watching is closed to make room. Short of a flood, connections that are neither never keep a newcomer out.
+18. UNDO never takes back a stroke from before one that may have been saved on that connection.
 
 ## Other rules
 - Anyone may watch, but only a moderator enrolls a painter, since a new name is a new allowance.
 - A fill with more pixels than the caller's limit is refused, and not clipped.
 - A strike can't be undone.
-- A stroke that got `unconfirmed` wasn't accepted, even if it turns out to be saved. So UNDO takes back the one before it. An UNDO that got `unconfirmed` can safely be sent again.
+- A stroke that got `unconfirmed` can't be undone, even if it turns out to be saved.
 - Marks that are undone while a strike is under way aren't counted in its STRUCK.
 - Four surveys or previews run at a time, and any more wait their turn. The moderator's own view is brought up to date just before the reply, and not meanwhile.
 - A long survey or preview gets `try_later` if the store can't keep its moment, as may happen while it compacts its files or the disk is nearly full.

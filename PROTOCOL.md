@@ -55,7 +55,7 @@ A `color` is a `u8` from this palette, and a pixel with no marks has color 0.
 - **DOT** is the smallest *stroke*. A stroke leaves a *mark* on each pixel that it covers, and costs a unit of paint for each, even where the pixel already has that color.
 - **LINE** is a stroke of up to 4,096 pixels. It has the nearest pixel at each step along its longer side, including both ends, and a tie goes to the higher coordinate.
 - **FILL** is a stroke over the pixels of `start`'s color that are joined to it by their sides. It's refused if there are more of them than `limit`, which is from 1 to 4,096.
-- **UNDO** takes back the last stroke that was accepted on this connection, or whatever strikes have left of it. Its marks are gone for good, and each of its pixels shows its latest surviving mark. That's the color that it had just before the stroke, unless it has been painted over since, or the mark beneath has been struck or undone. UNDO costs no paint and gives none back. It goes back one step only, and has no time limit. The stroke is forgotten once it's undone, the connection ends, or the connection signs in with a different token, but not when a request is refused. A replaced token gets `bad_token`, even with nothing to undo. On a full disk, it's refused as a stroke is.
+- **UNDO** takes back the last stroke that was accepted on this connection, or whatever strikes have left of it. Its marks are gone for good, and each of its pixels shows its latest surviving mark. That's the color that it had just before the stroke, unless it has been painted over since, or the mark beneath has been struck or undone. UNDO costs no paint and gives none back. It goes back one step only, and has no time limit. The stroke is forgotten once it's undone, the connection ends, the connection signs in with a different token, or a later stroke gets `unconfirmed`. No other refusal does that, so an UNDO that got `unconfirmed` can be sent again. A replaced token gets `bad_token`, even with nothing to undo. On a full disk, it's refused as a stroke is.
 - **ENROLL** adds a painter, whose name is 1 to 32 of `a-z`, `0-9`, `_` and `-`. A name that's already enrolled gets `name_taken`. So may an ENROLL that's sent again after `unconfirmed` or a lost reply, and REPLACE_TOKEN then gives the newcomer a token.
 - **REPLACE_TOKEN** gives an enrolled painter a new token, and the old one stops working, even on open connections. Their paint and their marks stay as they were.
 - **INSPECT** lists a pixel's latest 100 marks, with the latest first.

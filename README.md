@@ -80,7 +80,7 @@ These limits apply to every rule below:
 - UNDO removes all that's left of its stroke in one change, and no other mark. That a crash keeps a change whole or not at all is only tested.
 - It never removes another painter's mark, or changes a pixel whose latest mark is someone else's.
 - It never changes anyone's paint.
-- It only takes back the last stroke that got DRAWN on its connection. The connection forgets that stroke when it's undone or the connection's token changes, but not when a request is refused.
+- It only takes back the last stroke that got DRAWN on its connection. The connection forgets that stroke when it's undone, the connection's token changes, or saving a later stroke fails in a way that may have kept it. No other failure or refusal makes it forget. That those are just the strokes that get `unconfirmed` is only tested.
 - OK is only sent once the undoing has succeeded. That every painter with a current token and a stroke to undo gets OK is only tested.
 
 **Strikes:**

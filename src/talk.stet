@@ -240,12 +240,10 @@ fn Session.respond(
   claim if succeeds and request is :undo { drawing.undo returned _ }
 
   // UNDO never reaches back past a stroke that may have been saved.
+  // Otherwise it remembers the last stroke that it drew, until that's undone or its role changes.
   claim if request is :draw(_) and fails error.Error(failure) and not failure.had_no_effect() {
     @last_stroke is none
-  }
-
-  // It remembers the last stroke that it drew, until that's undone or its role changes.
-  claim if succeeds and result is :drawn(receipt) {
+  } else if succeeds and result is :drawn(receipt) {
     @last_stroke == receipt.id
       and any drawing.draw(_, _, _, _, _) returned drawn { drawn == receipt }
   } else if succeeds and (request is :undo or @role != old @role) {
@@ -287,7 +285,11 @@ fn Session.respond(
       :ok
     }
     :draw(stroke) => {
-      receipt = draw(@badge(), stroke, setup.ration)
+      receipt = draw(@badge(), stroke, setup.ration) catch error.Error(failure) {
+        if not failure.had_no_effect() { @last_stroke = none }
+        fail failure
+      }
+
       @last_stroke = receipt.id
       :drawn(receipt)
     }
