@@ -99,7 +99,7 @@ pub type Message =
 
 const reasons: List<Text> = [
   "malformed", "bad_token", "forbidden", "out_of_range", "try_later", "unconfirmed", "no_paint",
-  "too_large", "no_such_painter", "nothing_to_undo", "name_taken",
+  "too_large", "no_such_painter", "nothing_to_undo", "name_taken", "held_up",
 ]
 
 // Removes the whole frames from the front of `input`, and returns their messages.
