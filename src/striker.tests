@@ -1,6 +1,6 @@
 // Tests how long a moderator waits for a strike, with the real main on a simulated network, disk
 // and clock.
-import server/scenarios { set_disk_fault, wait }
+import server/scenarios { DiskFault, set_disk_fault, wait }
 import /test/support/client { Rectangle }
 import ./main
 import ./scenes { connect_as, join, moderator_token, receive, send }
@@ -67,5 +67,32 @@ test "a strike that's only slow gets STRUCK" {
     expect send("mod", client.strike_everything("bob")) == []
     wait(5m)
     expect receive("mod") == [:struck(12_288)]
+  })
+}
+
+// The strike gets a little further before each outage, and the disk is very slow after the last.
+test "whatever the outages, a strike gets one reply, which is held_up just if one was long" {
+  set_time_limit(120s)
+  request = each(client.strike_everything("bob"), client.strike_area("bob", rows))
+  fault: DiskFault = each(:error, :full)
+  outages = each([8s, 8s], [3s, 13s], [13s, 13s])
+  with_server(() => {
+    paint_rows()
+    set_disk_fault(:slow(1s))
+    var replies = send("mod", request), was_long = false
+    for outage in outages {
+      set_disk_fault(:slow(1s))
+      wait(4s)
+      set_disk_fault(fault)
+      wait(outage - 2s)
+      replies.append(receive("mod"))  // This waits for up to two seconds.
+      if outage > 10s { was_long = true }
+      expect replies == if was_long { [:refused("held_up")] } else { [] }
+    }
+
+    set_disk_fault(:slow(12s))
+    wait(5m)
+    expect receive("mod") == if was_long { [] } else { [:struck(12_288)] }
+    expect are_rows_clear()
   })
 }
