@@ -28,6 +28,7 @@
 - A fill with more pixels than the caller's limit is refused, and not clipped.
 - A strike can't be undone.
 - A stroke that got `unconfirmed` can't be undone, even if it turns out to be saved.
+- A strike's 10 seconds run from the start of its first failed save since it last made progress. It gets `held_up` at the first failure after that, and is tried again each second. A batch that can't be read counts as a failed save, and a save that hangs doesn't.
 - Marks that are undone while a strike is under way aren't counted in its STRUCK.
 - Four surveys or previews run at a time, and any more wait their turn. The moderator's own view is brought up to date just before the reply, and not meanwhile.
 - A long survey or preview gets `try_later` if the store can't keep its moment, as may happen while it compacts its files or the disk is nearly full.

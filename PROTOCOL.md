@@ -59,7 +59,7 @@ A `color` is a `u8` from this palette, and a pixel with no marks has color 0.
 - **ENROLL** adds a painter, whose name is 1 to 32 of `a-z`, `0-9`, `_` and `-`. A name that's already enrolled gets `name_taken`. So may an ENROLL that's sent again after `unconfirmed` or a lost reply, and REPLACE_TOKEN then gives the newcomer a token.
 - **REPLACE_TOKEN** gives an enrolled painter a new token, and the old one stops working, even on open connections. Their paint and their marks stay as they were.
 - **INSPECT** lists a pixel's latest 100 marks, with the latest first.
-- **STRIKE** removes the marks that a painter has made so far in a span, which includes both of its ends. For all time, use 0 to 2^48. Each pixel then shows its latest surviving mark. The reply comes when the strike is finished. A large one goes a few strokes at a time, and carries on after a disconnection or a restart.
+- **STRIKE** removes the marks that a painter has made so far in a span, which includes both of its ends. For all time, use 0 to 2^48. Each pixel then shows its latest surviving mark. The reply comes when the strike is finished. A large one goes a few strokes at a time, and carries on after a disconnection or a restart. If failed saves keep it from making any progress for 10 seconds, the reply is `held_up`, and the connection goes on to its next request. The strike finishes by itself once saving works, with no second reply. One that's merely long or slow still gets STRUCK.
 - **SURVEY** lists the painters who have surviving marks in the area and the span, covered or not. It gives the first 100 whose names come after `after` in byte order, and `more` is 1 if others follow, or else 0. `after` is empty or any valid name, enrolled or not. For each painter, `marks` is how many such marks they have, `showing` is how many of those are their pixel's latest surviving mark, of any painter or time, and `first` and `last` are the lowest and highest of those marks' times.
 - **PREVIEW** shows what a STRIKE_AREA with the same fields would do: how many marks it would remove, and the color that each pixel of the area would then show. That holds if nothing is painted, undone or struck in between.
 - **STRIKE_AREA** is a STRIKE that removes only the marks inside the area. A line or a fill that crosses the edge keeps its marks outside, with their time and their place among other marks, and a later strike of either kind can remove them. Each removed mark is counted in just one STRUCK, even if strikes overlap or run together.
@@ -94,8 +94,9 @@ SURVEY and PREVIEW change nothing, and no viewer is sent anything for them. Each
 | 9 | no_such_painter | Nobody is enrolled with that name. |
 | 10 | nothing_to_undo | The connection has no stroke to take back. |
 | 11 | name_taken | Someone is already enrolled with that name. |
+| 12 | held_up | The strike is saved and may be partly done, but failed saves have stopped it for 10 seconds. |
 
-A refused request changes nothing, unless the reason is `unconfirmed`.
+A refused request changes nothing, unless the reason is `unconfirmed` or `held_up`.
 
 ## Updates
 

@@ -57,7 +57,7 @@ A *stroke* is a dot, a line or a fill, and it leaves a *mark* on each pixel that
 
 These limits apply to every rule below:
 - The proofs are about the steps that do each job, such as drawing a stroke or counting marks. The code that joins those steps to a connection is mostly just tested: that each request reaches its step with the right fields, that the result is saved, and that the reply gives the step's answer. So is reading and writing the bytes.
-- "Refused" doesn't include `unconfirmed`. That reply means that saving failed, and the request may have been done.
+- "Refused" doesn't include `unconfirmed` or `held_up`. The first means that saving failed, and the request may have been done. The second means that a strike is saved, and will finish once saving works.
 - The proofs trust the store library, and don't rule out a panic.
 - The rules for saved data are true of a new canvas and are kept by every change, but the server doesn't check that a data folder follows them.
 
@@ -131,6 +131,7 @@ These limits apply to every rule below:
 - That nothing else tells an outsider a secret. One scene is played with different painters and tokens, and a visitor and a painter have to be sent the same. Another looks for tokens in the log and on the disk.
 - Callers who act at the same time, and that others can paint during a large survey or strike.
 - That UNDO is refused on a full disk.
+- That a strike gets `held_up` just when its saves have failed for 10 seconds, and never gets a second reply.
 - That confirmed work survives crashes, power failures and a bad disk, and that a strike's batches are run to the end, even after an interruption, on a full disk or with the clock set back.
 
 test/run.stet sends the largest requests to the built server. It serves on one core. When we measured it, the largest fill took 20 ms and the largest view 50 ms. Undoing the largest stroke took 50 to 140 ms, which other painters had to wait for. A strike of a million marks took 25 to 60 s and about 100 MB, and other painters waited 50 to 400 ms a stroke meanwhile. A painter who sent refused fills on all 8 connections slowed another's dots to 5 ms each. Beside 11,202 onlookers, a moderator connected, signed in and had an empty strike answered in 50 ms.
@@ -144,7 +145,7 @@ A survey of two million marks took 1 to 2 s, and other painters waited under 30 
 | main, talk, protocol, refusal | Startup, connections and bytes |
 | seats | Lets a newcomer in, in place of a stranger if need be |
 | places | Limits the onlookers' connections, and each painter's |
-| striker | Runs the strikes' batches in the background |
+| striker | Runs the strikes' batches in the background, and knows which are held up |
 | drawing, strikes, view | Painting, undoing, striking and watching, with no waits |
 | survey, preview | Who painted an area, and what striking it would leave |
 | state, painters, picture, history | The saved tables. Tiles and marks are on disk |

@@ -18,7 +18,7 @@ import ./places { Places, Register }
 import ./seats { Hall, Seating }
 import ./secrets  // so that its claims are proved
 import ./state { database }
-import ./striker
+import ./striker { FailingStrikes, Holdups }
 import ./strikes
 import ./talk
 
@@ -88,7 +88,8 @@ pub fn run(max_connections: Int?) {
   listening = listener.Options { ..talk.options, max_connections: slots }
   with saved_state.Store = saved_state_disk.open(database),
       Places = Register(room),
-      Seating = Hall(room) {
+      Seating = Hall(room),
+      Holdups = FailingStrikes() {
     database.upkeep().run(() => serve(options.listen, listening, setup))
   }
 }

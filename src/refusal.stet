@@ -12,4 +12,5 @@ pub table Refusal | code: u8 {
   no_such_painter | 9   // Nobody is enrolled with that name.
   nothing_to_undo | 10  // The connection has no stroke to take back.
   name_taken      | 11  // Someone is already enrolled with that name.
+  held_up         | 12  // The strike is saved, but failed saves are keeping it from finishing.
 }

@@ -91,7 +91,7 @@ test "whatever the outages, a strike gets one reply, which is held_up just if on
     }
 
     set_disk_fault(:slow(12s))
-    wait(5m)
+    wait(4m)
     expect receive("mod") == if was_long { [] } else { [:struck(12_288)] }
     expect are_rows_clear()
   })

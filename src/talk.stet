@@ -22,6 +22,7 @@ import ./protocol { Reply, Request }
 import ./refusal { Refusal }
 import ./seats { Seat }
 import ./state { database, State }
+import ./striker { Holdups }
 import ./strikes { Target }
 import ./survey { Query, Survey }
 import ./view { View }
@@ -454,13 +455,14 @@ fn describe_strike(moderator: Moderator, target: Target) -> LogLine {
 
 // Returns how many marks the strike removed. The moderator's own view is kept current meanwhile.
 fn Session.wait_for_strike(edit self, edit connection: Connection, id: Str) -> Int {
-  // The moderator isn't answered until the strike is finished.
+  // The moderator isn't given a count until the strike is finished.
   claim if succeeds {
     last strikes.outcome(_, asked) returned some(count) and asked == id and count == result
   }
 
   loop {
     if strikes.outcome(database.state(), id) is some(marks_removed) { return marks_removed }
+    if Holdups.is_held_up(id) { fail Refusal.held_up }
     if edit @view is some(view) { send_updates(edit connection, edit view) }
     connection.flush()
     if listener.is_draining() { fail listener.EndReason.draining }
