@@ -1,9 +1,10 @@
 // Tests how long a moderator waits for a strike, with the real main on a simulated network, disk
 // and clock.
-import server/scenarios { DiskFault, set_disk_fault, wait }
+import server/scenarios { DiskFault, port, set_disk_fault, wait }
+import /test/support/caller { Caller }
 import /test/support/client { Rectangle }
 import ./main
-import ./scenes { connect_as, join, moderator_token, receive, send }
+import ./scenes { connect_as, enroll, join, moderator_token, receive, send }
 
 with scenarios
 
@@ -94,5 +95,40 @@ test "whatever the outages, a strike gets one reply, which is held_up just if on
     wait(4m)
     expect receive("mod") == if was_long { [] } else { [:struck(12_288)] }
     expect are_rows_clear()
+  })
+}
+
+// ## When the canvas is busy
+
+fn signed_in(token: Str) -> Caller { Caller(port, client.sign_in(token)) }
+
+fn time_of(work: fn()) -> Duration {
+  started_at = Clock.monotonic()
+  work()
+  Clock.monotonic() - started_at
+}
+
+test "twenty small strikes take under three seconds while long lines are drawn" {
+  set_time_limit(120s)
+  with_server(() => {
+    for i in 0..20 {
+      var painter = signed_in(enroll("p{i}"))
+      painter.draw([client.line(5, 0, i, 9, i)], 10)
+    }
+
+    var moderator = signed_in(moderator_token), busy = signed_in(enroll("busy"))
+    var next_line_at = Clock.monotonic()
+    time = time_of(() => {
+      for i in 0..20 {
+        if Clock.monotonic() >= next_line_at {
+          next_line_at = Clock.monotonic() + 500ms
+          busy.draw([client.line(3, 0, 100, 599, 100)], 600)
+        }
+
+        expect moderator.ask(client.strike_everything("p{i}")) == :struck(10)
+      }
+    })
+
+    expect time < 3s
   })
 }
