@@ -1,6 +1,6 @@
 // Tests how long a moderator waits for a strike, with the real main on a simulated network, disk
 // and clock.
-import server/scenarios { DiskFault, port, set_disk_fault, wait }
+import server/scenarios { DiskFault, port, set_disk_fault, start, wait }
 import /test/support/caller { Caller }
 import /test/support/client { Rectangle }
 import ./main
@@ -130,5 +130,44 @@ test "twenty small strikes take under three seconds while long lines are drawn" 
     })
 
     expect time < 3s
+  })
+}
+
+type Event = nothing | restart | dot | long_line | long_line_undone | large_strike | failed_save
+
+test "whatever has just happened, a small strike is answered at once" {
+  set_time_limit(120s)
+  (event, pause) = (each(Event.all), each(0s, 300ms))
+  with_server(() => {
+    expect send("bob", client.line(5, 0, 0, 9, 0)) is [:drawn(..)]
+    var ann = signed_in(enroll("ann"))
+    long_line = client.line(3, 0, 9, 4095, 9)
+    match event {
+      :nothing => {}
+      :restart => start([])
+      :dot => ann.draw([client.dot(3, 0, 9)], 1)
+      :long_line => ann.draw([long_line], 4096)
+      :long_line_undone => {
+        ann.draw([long_line], 4096)
+        wait(2s)
+        expect ann.ask(client.undo()) == :ok
+      }
+      :large_strike => {
+        ann.draw([long_line], 4096)
+        expect send("mod", client.strike_everything("ann")) == [:struck(4096)]
+      }
+      :failed_save => {
+        set_disk_fault(:error)
+        expect ann.ask(long_line) == :refused("unconfirmed")
+        set_disk_fault(:ok)
+        wait(1s)
+      }
+    }
+
+    wait(pause)
+    var moderator = signed_in(moderator_token)
+    expect time_of(() => {
+      expect moderator.ask(client.strike_everything("bob")) == :struck(10)
+    }) < 150ms
   })
 }
