@@ -131,6 +131,7 @@ These limits apply to every rule below:
 - That nothing else tells an outsider a secret. One scene is played with different painters and tokens, and a visitor and a painter have to be sent the same. Another looks for tokens in the log and on the disk.
 - Callers who act at the same time, and that others can paint during a large survey or strike.
 - That UNDO is refused on a full disk.
+- That a small strike is answered at once, on a busy canvas and just after startup.
 - That a strike gets `held_up` just when its saves have failed for 10 seconds, and never gets a second reply.
 - That confirmed work survives crashes, power failures and a bad disk, and that a strike's batches are run to the end, even after an interruption, on a full disk or with the clock set back.
 

@@ -47,15 +47,21 @@ pub fn carry_out_strikes() {
   }
 }
 
-// Returns the ids of the unfinished strikes. There may be none, if the wait failed or was canceled.
+// Returns the ids of the unfinished strikes. There are only none if the wait failed or was
+// canceled.
 fn wait_for_strikes() -> List<Text> {
-  news = database.watch(state => not strikes.unfinished(state).is_empty()) catch e {
-    Log.line("can't look for unfinished strikes: {e}")
-    return []
-  }
+  loop {
+    news = database.watch(state => not strikes.unfinished(state).is_empty()) catch e {
+      Log.line("can't look for unfinished strikes: {e}")
+      return []
+    }
 
-  if not news.key.wait_until(forever, () => news.is_due()) { return [] }
-  strikes.unfinished(database.state())
+    if not news.key.wait_until(forever, () => news.is_due()) { return [] }
+
+    // A watch may be due with nothing to see, as it is at startup and after any large change.
+    ids = strikes.unfinished(database.state())
+    if not ids.is_empty() or not tasks.may_wait() { return ids }
+  }
 }
 
 // Returns false if the batch fails or panics, which mustn't stop the other strikes or the server.
