@@ -1,7 +1,7 @@
 # Notes
 
 ## Open questions about the spec
-- **Should UNDO ever override rule 3?** The ticket has each of the stroke's pixels go back to the color that it had just before the stroke. That would cover up anything painted there since, and would bring back a color that has since been struck or undone. So on those pixels rule 3 wins: UNDO removes the stroke's marks, and each pixel shows its latest surviving mark. On all others the two agree.
+None.
 
 ## Rules that must always hold
 1. Nobody spends more paint than they have, and once a painter is enrolled, only time gives them more.
@@ -22,6 +22,7 @@
 16. A painter's token only stops working when a moderator asks to replace it.
 17. Nobody who's signed in or watching is closed to make room. Short of a flood, connections that are neither never keep a newcomer out.
 18. UNDO never takes back a stroke from before one that may have been saved on that connection.
+19. UNDO never covers later work or brings back a struck or undone color, since rule 3 holds for it too.
 
 ## Other rules
 - Anyone may watch, but only a moderator enrolls a painter, since a new name is a new allowance.
@@ -32,11 +33,11 @@
 - Marks that are undone while a strike is under way aren't counted in its STRUCK.
 - Four surveys or previews run at a time, and any more wait their turn. The moderator's own view is brought up to date just before the reply, and not meanwhile.
 - A long survey or preview gets `try_later` if the store can't keep its moment, as may happen while it compacts its files or the disk is nearly full.
-- Onlookers may see which pixels a strike or an UNDO changed, trace its shape and guess its size, but never get a name.
+- The shape of what was struck or undone isn't secret. Onlookers may see which pixels a strike or an UNDO changed, trace its shape and guess its size, but never get a name.
 - A strike gives no paint back, and doesn't ban. To lock a vandal out, replace their token and keep the new one.
 - Marks that others made stay as they are, even where a struck or undone line was what bounded their fill.
 - A pixel that changed and then changed back still counts as changed, in an update and in its size.
-- If the server's clock is set back, a painter's paint doesn't refill until it reaches the time of their last stroke again, even if the clock had been fast. A strike doesn't wait for the clock.
+- Paint doesn't recover early after a fast clock. If the server's clock is set back, a painter's paint doesn't refill until it reaches the time of their last stroke again. A strike doesn't wait for the clock.
 - A frame is refused for its first fault. So one with a field that's out of range gets `out_of_range`, and keeps its connection, even if it's also the wrong size.
 - On a full disk, strokes and UNDO are refused, but enrolling, replacing a token and striking work while the store's reserve lasts.
 - No room is kept for moderators alone. They share with painters the quarter that onlookers leave.

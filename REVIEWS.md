@@ -1,5 +1,7 @@
 # Reviews
 
+The owner has since decided every gap below, and NOTES.md and PROTOCOL.md have today's rules.
+
 ## 2027-01-07, after UNDO was added
 
 **No bug found.**
