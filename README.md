@@ -10,7 +10,9 @@ A TCP server for one shared picture, 65,536 pixels each way, in 16 colors. Anyon
 
 `MODERATORS` is a list of `name:token`, with commas between. The picture is saved in the folder that `DATA` names, or else in data/. A painter holds up to `--paint 4096` pixels' worth of paint, and gets one back every `--refill 1s`, which has to be a whole number of milliseconds. The server doesn't encrypt, so on a public network put a TLS proxy in front of it.
 
-**Keep the server's clock right.** Paint doesn't recover early when a fast clock is put right, so someone who painted while it was a year ahead gets no more for a year.
+**Keep the server's clock right.** If the clock is set back, a painter's paint doesn't refill until it reaches the time of their last stroke again. So someone who painted while it was a year ahead gets no more for a year. A strike doesn't wait for the clock.
+
+History is kept until it's struck or undone, so the data folder keeps growing, by roughly 100 bytes a mark, and over 1 KB for each tile that's painted on.
 
 This Python script enrolls a painter, draws a line and strikes it:
 
@@ -47,7 +49,7 @@ The server has room for a connection for each MiB of its memory limit (`STET_MEM
 - A connection that's neither signed in nor watching after 10 seconds is closed. On a full server, the earliest such connection is closed sooner, to let a newcomer in.
 - A painter's token may be signed in on 8 connections at once. A moderator's has no limit.
 
-**On a busy server, moderators should stay signed in and watching.** No room is kept for them alone, so painters can take all that onlookers leave, and a silent connection is only kept open if it's watching. Replacing a painter's token doesn't close their connections.
+**On a busy server, moderators should stay signed in and watching.** No room is kept for them alone, so painters can take all that onlookers leave, and a silent connection is only kept open if it's watching. Replacing a painter's token doesn't close their connections. Those count as signed in, and can watch, until they send a stroke, UNDO or CHECK_PAINT.
 
 There's no limit by address. A flood of new connections can still keep callers out, or push them out before they sign in, and is for a proxy or a firewall to stop.
 
@@ -107,7 +109,7 @@ These limits apply to every rule below:
 - A connection only becomes a painter's or a moderator's by giving their token. Checking a moderator's token is left to the library.
 - Given the same picture, the answer to CHECK_PAINT, a stroke or UNDO doesn't depend on who painted it, or on other painters' tokens. Nor does a refusal.
 - A stroke leaves each tile the same whoever draws it, and updates are made from the picture alone.
-- Timing isn't covered, and **the shape of what was struck or undone isn't secret.** An onlooker can still trace it afterward.
+- Timing isn't covered, and **the shape of what was struck or undone isn't secret.** Onlookers may see which pixels changed, even afterward, trace the shape and guess its size, but never get a name.
 
 **Places,** which are how connections are limited:
 - Each onlooker holds one of the onlookers' places, each painter's connection holds one of its token's 8, and no other connection holds any.
