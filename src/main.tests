@@ -49,6 +49,18 @@ test "a frame that isn't a request closes the connection, and later frames aren'
   })
 }
 
+test "a frame is refused for its first fault, whoever sends it" {
+  with_server(paint: 1000, () => {
+    join(["ann", "bob"])
+    connect("visitor")
+    expect send("ann", client.frame([0x04, 16, 0, 0, 0, 0, 0])) == [:refused("out_of_range")]
+    expect send("ann", client.check_paint()) == [:paint(1000)]
+    expect send("visitor", client.dot(16, 0, 0)) == [:refused("out_of_range")]
+    expect send_last("ann", client.frame([0x04, 15, 0, 0, 0, 0, 0])) == [:refused("malformed")]
+    expect marks_at(0, 0) == []
+  })
+}
+
 test "a request may arrive a byte at a time" {
   with_server(() => {
     request = client.enroll("ann")
@@ -142,6 +154,34 @@ test "replacing a token needs a moderator, and a painter who exists" {
   })
 }
 
+test "replacing a token is logged, and its connections can watch until they ask for more" {
+  with_server(paint: 1000, () => {
+    join(["ann", "bob"])
+    first_tile = Rectangle { x: 0, y: 0, width: 32, height: 32 }
+    var screen = look("ann", first_tile)
+    since = checkpoint()
+    expect send("mod", client.enroll("ann")) == [:refused("name_taken")]
+    expect send("mod", client.replace_token("cy")) == [:refused("no_such_painter")]
+    expect since.log_lines() == []
+    _ = replace_token("ann")
+    expect since.log_lines() == [`"mod" replaced the token of ann`]
+
+    wait(11s)
+    expect send("bob", client.dot(3, 1, 0)) is [:drawn(..)]
+    expect screen.apply(receive("ann")) == [] and screen.color_at(1, 0) == 3
+    expect send("ann", client.watch(first_tile, screen.held())) == [:ok]
+    expect send_last("ann", client.check_paint()) == [:refused("bad_token")]
+  })
+}
+
+test "enrolling a painter is logged" {
+  with_server(() => {
+    since = checkpoint()
+    _ = enroll("ann")
+    expect since.log_lines() == [`"mod" enrolled ann`]
+  })
+}
+
 test "a token stays replaced across a power failure" {
   with_server(() => {
     (first_token, second_token) = (enroll("ann"), replace_token("ann"))
@@ -202,6 +242,33 @@ test "neither a new token nor a restart gives paint back" {
   })
 }
 
+// Restarts the server with another capacity, and signs "mod" and "ann" in again.
+fn restart_with_capacity(capacity: Int, anns_token: Str) {
+  start(["--listen", "127.0.0.1:8090", "--paint", "{capacity}", "--refill", "1h"])
+  for (name, token) in [("mod", moderator_token), ("ann", anns_token)] {
+    close(name)
+    expect send(name, client.greeting) is [:hello(told, _, _)] and told == capacity
+    expect send(name, client.sign_in(token)) == [:ok]
+  }
+}
+
+test "a smaller capacity holds a painter's paint down, and a larger one adds none" {
+  with_server(paint: 1000, () => {
+    token = enroll("ann")
+    connect_as("ann", token)
+    join(["bob"])
+    expect send("ann", client.line(12, 0, 0, 9, 0)) == [:drawn(10, 990)]
+
+    restart_with_capacity(50, token)
+    expect send("ann", client.check_paint()) == [:paint(50)]
+
+    restart_with_capacity(2000, token)
+    expect send("ann", client.check_paint()) == [:paint(990)]
+    join(["cy"])
+    expect send("cy", client.check_paint()) == [:paint(2000)]
+  })
+}
+
 // ## Drawing
 
 test "a pixel keeps each mark, even one in the color that it already had" {
@@ -211,6 +278,20 @@ test "a pixel keeps each mark, even one in the color that it already had" {
     expect send("bob", client.dot(15, 65_535, 65_535)) is [:drawn(1, 99)]
     expect send("bob", client.dot(16, 65_535, 65_535)) == [:refused("out_of_range")]
     expect marks_at(65_535, 65_535) == [("bob", 15), ("ann", 15)]
+  })
+}
+
+test "INSPECT gives a pixel's latest hundred marks, and an earlier one after an UNDO" {
+  with_server(paint: 1000, () => {
+    join(["ann", "bob"])
+    expect send("bob", client.dot(9, 5, 5)) is [:drawn(..)]
+    colors = List.filled_by(100, i => u8(i % 16))
+    _ = send("ann", colors.flat_map(color => client.dot(color, 5, 5)))
+    anns_marks: List<(Text, u8)> = colors.reversed().map(color => ("ann", color))
+    expect marks_at(5, 5) == anns_marks
+
+    expect send("ann", client.undo()) == [:ok]
+    expect marks_at(5, 5) == anns_marks[1..] + [("bob", 9)]
   })
 }
 
@@ -277,6 +358,23 @@ test "panning back sends just what changed meanwhile" {
     expect messages is [:pixels(_, _, [(1, 3)]), :ok]
     _ = screen.apply(messages)
     expect [screen.color_at(0, 0), screen.color_at(40, 40), screen.color_at(1, 0)] == [1, 2, 3]
+  })
+}
+
+test "panning back sends a pixel that changed and changed back, but only once" {
+  with_server(paint: 1000, () => {
+    join(["ann", "bob"])
+    expect send("ann", client.dot(12, 1, 0)) is [:drawn(..)]
+    first_tile = Rectangle { x: 0, y: 0, width: 32, height: 32 }
+    connect("viewer")
+    var screen = look("viewer", first_tile)
+    expect send("viewer", client.watch(Rectangle { ..first_tile, x: 1000 })) == [:ok]
+
+    expect send("bob", client.dot(3, 1, 0) + client.undo()) is [:drawn(..), :ok]
+    messages = send("viewer", client.watch(first_tile, screen.held()))
+    expect messages is [:pixels(_, _, [(1, 12)]), :ok]
+    _ = screen.apply(messages)
+    expect send("viewer", client.watch(first_tile, screen.held())) == [:ok]
   })
 }
 
@@ -452,13 +550,29 @@ test "a shutdown doesn't wait for a viewer, and the next start has a new epoch" 
 // Returns a line that cuts off the canvas's top left corner, leaving `size` pixels on each edge.
 fn fence(size: Int) -> List<u8> { client.line(3, 0, size, size, 0) }
 
+// Returns the colors of the canvas's top left 4 by 4 pixels.
+fn corner_rows() -> List<Text> {
+  screen = look("mod", corner)
+  List.filled_by(4, y => List.filled_by(4, x => "{screen.color_at(x, y)}").join(""))
+}
+
 test "a fill is applied whole, and costs a unit for each pixel" {
   with_server(() => {
     join(["ann"])
     expect send("ann", fence(3) + client.fill(5, 0, 0, 6)) is [:drawn(4, 96), :drawn(6, 90)]
-    screen = look("mod", corner)
-    rows = List.filled_by(4, y => List.filled_by(4, x => "{screen.color_at(x, y)}").join(""))
-    expect rows == ["5553", "5530", "5300", "3000"]
+    expect corner_rows() == ["5553", "5530", "5300", "3000"]
+  })
+}
+
+test "a fill stays as it is when the line that bounded it is struck" {
+  with_server(paint: 1000, () => {
+    join(["ann", "bob"])
+    expect send("bob", fence(3)) is [:drawn(..)]
+    expect send("ann", client.fill(5, 0, 0, 6)) == [:drawn(6, 994)]
+    expect send("mod", client.strike_everything("bob")) == [:struck(4)]
+    expect corner_rows() == ["5550", "5500", "5000", "0000"]
+    expect send("ann", client.fill(6, 0, 0, 6)) == [:drawn(6, 988)]
+    expect send("ann", client.fill(6, 3, 0, 4096)) == [:refused("too_large")]
   })
 }
 
