@@ -25,6 +25,7 @@ import ./state { database, State }
 import ./striker { Holdups }
 import ./strikes { Target }
 import ./survey { Query, Survey }
+import ./updates
 import ./view { View }
 
 const max_inspected_marks = 100
@@ -36,10 +37,6 @@ const max_running_reports = 4
 const time_to_decide = 10s
 
 const full_warnings = rate.Rate { name: "warnings of a full server", n: 1, per: 1m }
-
-// The least time between a viewer's updates, so that a busy area's changes are sent together.
-const update_interval = 50ms
-const never_woken = tasks.Notify.new()
 
 pub const options: listener.Options = listener.Options {
   idle_timeout: 5m,
@@ -107,7 +104,7 @@ pub fn handle_connection(edit connection: Connection, setup: Setup) {
   session.send(edit connection, :hello(setup.ration, setup.epoch))
   loop {
     connection.mark_idle()  // A shutdown doesn't wait for a connection that is between requests.
-    if edit session.view is some(view) { follow_until_request(edit connection, edit view) }
+    if edit session.view is some(view) { updates.follow_until_request(edit connection, edit view) }
     body = session.in_time(() => read_frame(edit connection))
     reply = session.respond(edit connection, setup, protocol.parse(body)) catch e {
       match e {
@@ -124,7 +121,7 @@ pub fn handle_connection(edit connection: Connection, setup: Setup) {
     if not session.is_undecided() and not session.seat.settle() { fail listener.EndReason.idle }
 
     // Updates go first, so that a reply tells the caller that their view is up to date.
-    if edit session.view is some(view) { send_updates(edit connection, edit view) }
+    if edit session.view is some(view) { updates.send_updates(edit connection, edit view) }
     session.send(edit connection, reply)
 
     // The caller may be speaking another protocol, or guessing tokens.
@@ -160,47 +157,6 @@ fn Session.send(self, edit connection: Connection, reply: Reply) {
     connection.send(reply.frame())
     connection.flush()  // The next request may wait for the disk, or for a whole strike.
   })
-}
-
-// ## Updates
-
-fn follow_until_request(edit connection: Connection, edit view: View) {
-  loop {
-    if connection.wait_for_input_or(never_woken, update_interval, () => false) is :input { return }
-    news = database.watch(state => not view.stale_regions(state.picture).is_empty()) catch e {
-      drop_viewer(e)
-    }
-
-    if connection.wait_for_input_or(news.key, forever, () => news.is_due()) is :input { return }
-    send_updates(edit connection, edit view)
-    connection.mark_idle()
-  }
-}
-
-// Each region is read afresh, so that a slow viewer doesn't keep an old state in memory.
-fn send_updates(edit connection: Connection, edit view: View) {
-  // A region that can't be read or sent is never passed over.
-  claim if succeeds {
-    store.read_state never failed and Connection.send never failed
-  }
-
-  for region in view.stale_regions(database.state().picture) {
-    catch_up = store.read_state(
-      database.state(),
-      state => view.catch_up(state.picture, region),
-    ) catch e {
-      drop_viewer(e)
-    }
-
-    connection.send(catch_up.updates.flat_map(protocol.update_frame))
-    view.record_sent(catch_up)
-  }
-}
-
-// Ends the connection, since a viewer who stayed would take a stale picture for the current one.
-fn drop_viewer(failure: error.Error) -> never {
-  Log.line("can't read the picture for a viewer: {failure}")
-  fail listener.EndReason.aborted
 }
 
 // ## Requests
@@ -463,9 +419,9 @@ fn Session.wait_for_strike(edit self, edit connection: Connection, id: Str) -> I
   loop {
     if strikes.outcome(database.state(), id) is some(marks_removed) { return marks_removed }
     if Holdups.is_held_up(id) { fail Refusal.held_up }
-    if edit @view is some(view) { send_updates(edit connection, edit view) }
+    if edit @view is some(view) { updates.send_updates(edit connection, edit view) }
     connection.flush()
     if listener.is_draining() { fail listener.EndReason.draining }
-    _ = connection.wait_for(never_woken, update_interval, () => false)
+    updates.pause(edit connection)
   }
 }
