@@ -1,37 +1,25 @@
-// Handles one connection. A write gets its reply only once it's on disk, and a read sees only
-// what's on disk.
+// Handles one connection.
 import error
 import net
 import tasks
-import server/auth_throttle
 import server/config
 import server/listener { Connection }
-import server/marks
 import server/rate
-import server/rules
-import server/slots
-import server/store
-import ./drawing { Receipt, Stroke, StrokeId }
-import ./geometry { Point, whole_canvas }
+import ./drawing { StrokeId }
 import ./history { History }
 import ./paint { Ration }
-import ./painters { Badge, Name, Painters }
+import ./painters { Painters }
 import ./places { Group, Place }
-import ./preview { Preview }
 import ./protocol { Reply, Request }
 import ./refusal { Refusal }
+import ./requests
+import ./roles { Role }
 import ./seats { Seat }
-import ./state { database, State }
+import ./state { database }
 import ./striker { Holdups }
-import ./strikes { Target }
-import ./survey { Query, Survey }
+import ./strikes
 import ./updates
 import ./view { View }
-
-const max_inspected_marks = 100
-
-// Each survey or preview that's running adds to painters' waits, so any more wait in line.
-const max_running_reports = 4
 
 // How long a new caller has to sign in or watch.
 const time_to_decide = 10s
@@ -53,9 +41,6 @@ pub const memory_per_seat = 512 << 10
 // `epoch` is new at each start. The data may have been restored from a backup in between, and then
 // the version of a tile that a client has kept would stand for a different picture.
 pub data Setup { moderators: config.Tokens, ration: Ration, epoch: u64 }
-
-type Moderator { name: Text }
-type Role = visitor | painter(Badge) | moderator(Moderator)
 
 type Session {
   seat: Seat,
@@ -211,13 +196,13 @@ fn Session.respond(
 
   // STRUCK is only sent after waiting for the strike that was begun.
   claim if succeeds and result is :struck(_) {
-    any begin_strike(_, _) returned id { Session.wait_for_strike(id: id) returned _ }
+    any requests.begin_strike(_, _) returned id { Session.wait_for_strike(id: id) returned _ }
   }
 
   // A role only comes from signing in.
   claim @role == old @role
     or (request is :sign_in(token)
-      and any role_of(given, _, _) returned role { given == token and role == @role })
+      and any roles.role_of(given, _, _) returned role { given == token and role == @role })
 
   // A request that's refused leaves the caller signed in as they were, and watching if they were.
   claim if fails {
@@ -231,18 +216,16 @@ fn Session.respond(
 
   match request {
     :sign_in(token) => {
-      @take_role(role_of(token, connection.socket, setup.moderators))
+      @take_role(roles.role_of(token, connection.socket, setup.moderators))
       :ok
     }
-    :check_paint => {
-      :paint(database.state().painters.available_paint(@badge(), setup.ration, Clock.now()))
-    }
+    :check_paint => :paint(requests.check_paint(@role.as_painter(), setup.ration))
     :watch(viewport, held_tiles) => {
       @watch(View(viewport, held_tiles))
       :ok
     }
     :draw(stroke) => {
-      receipt = draw(@badge(), stroke, setup.ration) catch error.Error(failure) {
+      receipt = requests.draw(@role.as_painter(), stroke, setup.ration) catch error.Error(failure) {
         if not failure.had_no_effect() { @last_stroke = none }
         fail failure
       }
@@ -251,19 +234,19 @@ fn Session.respond(
       :drawn(receipt)
     }
     :undo => {
-      undo(@badge(), @last_stroke)
+      requests.undo(@role.as_painter(), @last_stroke)
       @last_stroke = none
       :ok
     }
-    :enroll(name) => enroll(@moderator(), name, setup.ration)
-    :replace_token(name) => replace_token(@moderator(), name)
-    :inspect(point) => inspect(@moderator(), point)
+    :enroll(name) => :enrolled(requests.enroll(@role.as_moderator(), name, setup.ration))
+    :replace_token(name) => :enrolled(requests.replace_token(@role.as_moderator(), name))
+    :inspect(point) => :marks(requests.inspect(@role.as_moderator(), point))
     :strike(target) => {
-      id = begin_strike(@moderator(), target)
+      id = requests.begin_strike(@role.as_moderator(), target)
       :struck(@wait_for_strike(edit connection, id))
     }
-    :survey(query) => :surveyed(run_report(@moderator(), () => survey_area(query)))
-    :preview(target) => :previewed(run_report(@moderator(), () => preview_strike(target)))
+    :survey(query) => :surveyed(requests.survey_area(@role.as_moderator(), query))
+    :preview(target) => :previewed(requests.preview_strike(@role.as_moderator(), target))
   }
 }
 
@@ -283,130 +266,6 @@ fn Session.take_role(edit self, take role: Role) {
 fn Session.watch(edit self, take view: View) {
   if @is_undecided() { @place = places.take_place(:onlookers) }
   @view = view
-}
-
-fn Session.badge(self) -> Badge {
-  :painter(badge) = @role else fail Refusal.forbidden
-  badge
-}
-
-fn Session.moderator(self) -> Moderator {
-  :moderator(moderator) = @role else fail Refusal.forbidden
-  moderator
-}
-
-fn role_of(token: Str, socket: net.Conn, moderators: config.Tokens) -> Role {
-  claim if succeeds and result is :painter(badge) { badge.is_for(token) }
-  claim if succeeds and result is :moderator(_) {
-    any auth_throttle.verify_token_text(_, given, _) returned outcome {
-      given == token and outcome is :valid(_)
-    }
-  }
-
-  if database.state().painters.sign_in(token) is some(badge) { return :painter(badge) }
-  match auth_throttle.verify_token_text(socket, token, moderators) {
-    :valid(name) => :moderator(Moderator { name })
-    :invalid => fail Refusal.bad_token
-    :try_later => fail Refusal.try_later
-  }
-}
-
-fn draw(badge: Badge, stroke: Stroke, ration: Ration) -> Receipt {
-  database.change(rules.no_caller(), (state, tx) => {
-    drawing.draw(edit state, badge, stroke, ration, tx.now)
-  })
-}
-
-// On a full disk, the store would let the removal use the reserve that's kept for moderators. So it
-// follows a change that removes nothing, which is refused as a stroke is.
-fn undo(badge: Badge, last_stroke: StrokeId?) {
-  id = database.change(rules.no_caller(), (state, _) => {
-    drawing.prepare_undo(edit state, badge, last_stroke)
-  })
-
-  database.change(rules.no_caller(), (state, _) => drawing.undo(edit state, badge, id))
-}
-
-fn enroll(moderator: Moderator, name: Name, ration: Ration) -> Reply {
-  token = painters.new_token()
-  database.change(rules.no_caller(), (state, tx) => {
-    state.painters.enroll(name, token, ration, tx.now)
-    tx.allow_when_full()
-    tx.log_after_commit("{moderator.name} enrolled {name}")
-  })
-
-  :enrolled(token)
-}
-
-fn replace_token(moderator: Moderator, name: Name) -> Reply {
-  token = painters.new_token()
-  database.change(rules.no_caller(), (state, tx) => {
-    state.painters.replace_token(name, token)
-    tx.allow_when_full()  // This is how a vandal is locked out.
-    tx.log_after_commit("{moderator.name} replaced the token of {name}")
-  })
-
-  :enrolled(token)
-}
-
-fn inspect(_moderator: Moderator, point: Point) -> Reply {
-  marks = store.read_state(database.state(), state => {
-    state.history.latest_marks(point, max_inspected_marks)
-  })
-
-  :marks(marks)
-}
-
-fn run_report<T: Owned, E>(_moderator: Moderator, report: fn() -> T fails E) -> T {
-  slots.run_when_free("reports", () => max_running_reports, forever, report)
-    else fail listener.EndReason.draining
-}
-
-fn survey_area(query: Query) -> Survey {
-  snapshot = database.state()
-  var found = Survey(query)
-  for x in query.area.columns() {
-    found = read_in_turn(snapshot, history => found.with_column(history, x))
-  }
-
-  found
-}
-
-fn preview_strike(target: Target) -> Preview {
-  snapshot = database.state()
-  if not snapshot.painters.has(target.painter) { fail Refusal.no_such_painter }
-  columns = target.area.columns().map(x => {
-    read_in_turn(snapshot, history => Preview.of_column(history, target, x))
-  })
-
-  Preview.join(target.area, columns)
-}
-
-// Makes one of a request's many reads. The store lets other tasks run during a long read, but ends
-// it after a minute, so an area is read a column at a time.
-fn read_in_turn<T: Copy + Owned>(
-  snapshot: Frozen<State>,
-  reader: pure fn(History) -> T allowing marks.Rows,
-) -> T {
-  if not tasks.yield_now() { fail listener.EndReason.draining }
-  store.read_state(copy snapshot, state => reader(state.history))
-}
-
-// Returns the strike's id. Once it's saved, it's carried out whether or not anyone waits for it.
-fn begin_strike(moderator: Moderator, target: Target) -> Text {
-  database.change(rules.no_caller(), (state, tx) => {
-    if not state.painters.has(target.painter) { fail Refusal.no_such_painter }
-    id = tx.new_id()
-    strikes.begin(edit state, id, moderator.name, target, tx.now)
-    tx.allow_when_full()
-    tx.log_after_commit(describe_strike(moderator, target))
-    id
-  })
-}
-
-fn describe_strike(moderator: Moderator, target: Target) -> LogLine {
-  line: LogLine = "{moderator.name} struck {target.painter} from {target.from} until {target.until}"
-  if target.area == whole_canvas { line } else { "{line} in the area of {target.area.describe()}" }
 }
 
 // Returns how many marks the strike removed. The moderator's own view is kept current meanwhile.
