@@ -17,22 +17,35 @@ import ./painters { Painters }
 import ./places { Places, Register }
 import ./seats { Hall, Seating }
 import ./secrets  // so that its claims are proved
+import ./session { Session, Setup }
 import ./state { database }
 import ./striker { FailingStrikes, Holdups }
 import ./strikes
 import ./talk
 
 // Nothing gets round the checks of a caller's role, which are proved of `Session.respond`.
-claim never uses drawing.draw except [talk.Session.respond]
-claim never uses drawing.undo except [talk.Session.respond]
-claim never uses strikes.begin except [talk.Session.respond]
-claim never uses Painters.enroll except [talk.Session.respond]
-claim never uses Painters.replace_token except [talk.Session.respond]
-claim never uses History.latest_marks except [talk.Session.respond]
-claim never uses History.marks_in_column except [talk.Session.respond]
+claim never uses drawing.draw except [Session.respond]
+claim never uses drawing.undo except [Session.respond]
+claim never uses strikes.begin except [Session.respond]
+claim never uses Painters.enroll except [Session.respond]
+claim never uses Painters.replace_token except [Session.respond]
+claim never uses History.latest_marks except [Session.respond]
+claim never uses History.marks_in_column except [Session.respond]
 
 // Nothing else removes marks.
 claim never uses History.remove_marks except [strikes.run_batch, drawing.undo]
+
+const listener_settings = listener.Options {
+  idle_timeout: 5m,
+  request_read_timeout: 30s,
+  shutdown_timeout: 4s,
+  behind_proxy: true,  // Or a limit by address shuts out a moderator who shares the onlookers'.
+  evict_when_full: :never,  // src/seats.stet decides who makes way.
+  files_per_connection: 0,
+}
+
+// The most is while a whole region's tiles are being sent.
+const memory_per_seat = 512 << 10
 
 // The listener's slots for connections that have no seat, since they're arriving or being closed.
 const spare_slots = 64
@@ -43,7 +56,7 @@ data Options is cli.Cli {
   refill: Interval = 1s,  // how long one pixel's paint takes to come back
 }
 
-fn serve(address: net.Address, listening: listener.Options, setup: talk.Setup) {
+fn serve(address: net.Address, listening: listener.Options, setup: Setup) {
   // Paint always refills at the ration that the server was started with.
   claim before Allowance.after_spending(_, _, ration, _) { ration == setup.ration }
 
@@ -63,13 +76,13 @@ fn serve(address: net.Address, listening: listener.Options, setup: talk.Setup) {
 // ones take little memory, so they only come out of the room if open files are short.
 fn measure_room(max_connections: Int?) -> (Int, Int) {
   seated = listener.Options {
-    ..talk.options,
+    ..listener_settings,
     max_connections,
-    memory_per_connection: talk.memory_per_seat,
+    memory_per_connection: memory_per_seat,
   }
 
   most = seated.effective_max_connections()
-  with_spares = listener.Options { ..talk.options, max_connections: most + spare_slots }
+  with_spares = listener.Options { ..listener_settings, max_connections: most + spare_slots }
   slots = with_spares.effective_max_connections()
   (min(most, slots - min(spare_slots, slots / 8)), slots)
 }
@@ -78,14 +91,14 @@ fn measure_room(max_connections: Int?) -> (Int, Int) {
 pub fn run(max_connections: Int?) {
   system.private_file_modes()  // so that this machine's other users can't read what it saves
   options = cli.read<Options>("canvas")
-  setup = talk.Setup {
+  setup = Setup {
     moderators: config.tokens_from_env("MODERATORS"),
     ration: Ration { capacity: options.paint, refill_interval: options.refill },
     epoch: u64(Random.below(Int.max_value())),
   }
 
   (room, slots) = measure_room(max_connections)
-  listening = listener.Options { ..talk.options, max_connections: slots }
+  listening = listener.Options { ..listener_settings, max_connections: slots }
   with saved_state.Store = saved_state_disk.open(database),
       Places = Register(room),
       Seating = Hall(room),
