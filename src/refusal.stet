@@ -1,4 +1,5 @@
 // The reasons that a request can be refused, each with its code in the protocol.
+import error
 
 pub table Refusal | code: u8 {
   malformed       | 1   // The frame isn't a request.
@@ -13,4 +14,9 @@ pub table Refusal | code: u8 {
   nothing_to_undo | 10  // The connection has no stroke to take back.
   name_taken      | 11  // Someone is already enrolled with that name.
   held_up         | 12  // The strike is saved, but failed saves are keeping it from finishing.
+}
+
+// What a caller is told when the store fails their request.
+pub fn Refusal.for_failure(failure: error.Error) -> Refusal {
+  if failure.had_no_effect() { :try_later } else { :unconfirmed }
 }

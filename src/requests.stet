@@ -10,7 +10,7 @@ import ./drawing { Receipt, Stroke, StrokeId }
 import ./geometry { Point, whole_canvas }
 import ./history { History, Mark }
 import ./paint { Amount, Ration }
-import ./painters { Badge, Name }
+import ./painters { Badge, Name, Painters }
 import ./preview { Preview }
 import ./refusal { Refusal }
 import ./roles { Moderator }
@@ -48,22 +48,27 @@ pub fn undo(badge: Badge, last_stroke: StrokeId?) {
 // ## Tokens
 
 pub fn enroll(moderator: Moderator, name: Name, ration: Ration) -> Text {
-  token = painters.new_token()
-  database.change(rules.no_caller(), (state, tx) => {
-    state.painters.enroll(name, token, ration, tx.now)
-    tx.allow_when_full()
-    tx.log_after_commit("{moderator.name} enrolled {name}")
+  issue_token("{moderator.name} enrolled {name}", (everyone, token, now) => {
+    everyone.enroll(name, token, ration, now)
   })
-
-  token
 }
 
 pub fn replace_token(moderator: Moderator, name: Name) -> Text {
+  issue_token("{moderator.name} replaced the token of {name}", (everyone, token, _) => {
+    everyone.replace_token(name, token)
+  })
+}
+
+// Makes a token, has `assign` give it to a painter, and returns it once that's saved and logged.
+fn issue_token(
+  log_line: LogLine,
+  assign: pure fn(edit Painters, Str, Moment) fails Refusal,
+) -> Text {
   token = painters.new_token()
   database.change(rules.no_caller(), (state, tx) => {
-    state.painters.replace_token(name, token)
-    tx.allow_when_full()  // This is how a vandal is locked out.
-    tx.log_after_commit("{moderator.name} replaced the token of {name}")
+    assign(edit state.painters, token, tx.now)
+    tx.allow_when_full()  // Replacing a token is how a vandal is locked out.
+    tx.log_after_commit(log_line)
   })
 
   token

@@ -131,7 +131,7 @@ pub fn Session.respond(
     }
     :draw(stroke) => {
       receipt = requests.draw(@role.as_painter(), stroke, setup.ration) catch error.Error(failure) {
-        if not failure.had_no_effect() { @last_stroke = none }
+        if Refusal.for_failure(failure) is :unconfirmed { @last_stroke = none }
         fail failure
       }
 

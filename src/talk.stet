@@ -37,7 +37,7 @@ pub fn handle_connection(edit connection: Connection, setup: Setup) {
         listener.EndReason(reason) => fail reason
         error.Error(failure) => {
           Log.line("can't carry out a request: {failure}")
-          Reply.refused(if failure.had_no_effect() { :try_later } else { :unconfirmed })
+          Reply.refused(Refusal.for_failure(failure))
         }
       }
     }
@@ -85,6 +85,7 @@ fn Visit.in_time<T: Owned>(self, transfer: fn() -> T fails listener.EndReason) -
 
 // ## Endings
 
+// Refuses a caller who got one of the listener's slots but no seat, as is usual on a full server.
 fn turn_away(edit connection: Connection) -> never {
   if rate.spend(full_warnings, "", 1) { Log.line("the server is full, so callers are turned away") }
   connection.send(Reply.refused(:try_later).frame())
@@ -99,6 +100,8 @@ fn hang_up(edit connection: Connection) -> never {
   fail listener.EndReason.idle
 }
 
+// The listener calls this for any connection that doesn't end cleanly. With `:full`, it has refused
+// the caller itself, in place of `turn_away`: even its spare slots were taken, or memory was short.
 pub fn send_goodbye(socket: net.Conn, reason: listener.EndReason) {
   if reason is :full { _ = Net.write(socket, Reply.refused(:try_later).frame()) }
 }
