@@ -1,18 +1,18 @@
 // Tests the requests about an area, with the real main on a simulated network, disk and clock.
 import tasks
 import server/scenarios {
-  becomes_true, checkpoint, close, kill, main_host, move_clock, set_disk_fault, start, wait,
+  becomes_true, checkpoint, close, kill, move_clock, set_disk_fault, start, wait,
 }
 import /test/support/client { Rectangle, Screen, Span, Tally }
-import ./main
 import ./scenes {
-  connect, connect_as, enroll, join, look, marks_at, moderator_token, receive, send, send_and_await,
+  connect_as, enroll, fill_disk, join, look, marks_at, moderator_token, onlooker, receive, send,
+  send_and_await, with_server,
 }
 
 with scenarios
 
 const mural = Rectangle { x: 30, y: 5, width: 10, height: 1 }
-const corner = Rectangle { x: 0, y: 0, width: 256, height: 256 }
+const wide_view = Rectangle { x: 0, y: 0, width: 256, height: 256 }  // as large as a preview may be
 const last_pixel = Rectangle { x: 65_535, y: 65_535, width: 1, height: 1 }
 
 // When each of the four strokes on the mural was drawn.
@@ -27,36 +27,15 @@ fn draw_over(x: Int, painter: Str, stroke: [u8]) -> u64 {
 
 // Starts the server, signs a moderator in on the connection "mod", and has the mural painted.
 fn with_mural(scenario: fn(Times)) {
-  scenarios.run(
-    () => {
-      main.run(max_connections: none) catch _ { return 1 }
-      0
-    },
-    settings: [
-      "--listen",
-      "127.0.0.1:8090",
-      "--paint",
-      "20000",
-      "--refill",
-      "1h",
-      "MODERATORS=mod:{moderator_token}",
-    ],
-    () => {
-      connect_as("mod", moderator_token)
-      join(["ann", "bob", "van"])
-      scenario(Times {
-        ann_line: draw_over(31, "ann", client.line(12, 28, 5, 37, 5)),
-        van_line: draw_over(31, "van", client.line(3, 25, 5, 44, 5)),
-        van_dot: draw_over(31, "van", client.dot(5, 31, 5)),
-        bob_dot: draw_over(33, "bob", client.dot(10, 33, 5)),
-      })
-    },
-  )
-}
-
-fn onlooker(connection: Str) -> Screen {
-  connect(connection)
-  look(connection, corner)
+  with_server(paint: 20_000, () => {
+    join(["ann", "bob", "van"])
+    scenario(Times {
+      ann_line: draw_over(31, "ann", client.line(12, 28, 5, 37, 5)),
+      van_line: draw_over(31, "van", client.line(3, 25, 5, 44, 5)),
+      van_dot: draw_over(31, "van", client.dot(5, 31, 5)),
+      bob_dot: draw_over(33, "bob", client.dot(10, 33, 5)),
+    })
+  })
 }
 
 fn crash_and_restart() {
@@ -71,7 +50,7 @@ fn crash_and_restart() {
 
 test "a survey lists who has marks in an area and a span, covered or not" {
   with_mural(times => {
-    _ = onlooker("onlooker")
+    _ = onlooker("onlooker", wide_view)
     Times { ann_line, van_line, van_dot, bob_dot } = times
     ann: Tally = ("ann", 8, 0, ann_line, ann_line)
     bob: Tally = ("bob", 1, 1, bob_dot, bob_dot)
@@ -141,7 +120,7 @@ test "marks that an unfinished strike hasn't yet removed still count" {
 
 test "a preview shows what a strike would leave, and changes nothing" {
   with_mural(times => {
-    _ = onlooker("onlooker")
+    _ = onlooker("onlooker", wide_view)
     expect send("mod", client.preview("van", mural))
       == [:previewed(11, [0xcc, 0xca, 0xcc, 0xcc, 0x00])]
     expect send("mod", client.preview("van", mural, Span {
@@ -157,7 +136,7 @@ test "a preview shows what a strike would leave, and changes nothing" {
 
 test "a preview is at most 256 pixels each way" {
   with_mural(_ => {
-    expect send("mod", client.preview("van", corner)) is [:previewed(21, colors)]
+    expect send("mod", client.preview("van", wide_view)) is [:previewed(21, colors)]
       and colors.size == 32_768
     for area in [Rectangle { ..mural, width: 257 }, Rectangle { ..mural, height: 257 }] {
       expect send("mod", client.preview("van", area)) == [:refused("out_of_range")]
@@ -193,12 +172,12 @@ fn along_the_line(screen: Screen) -> List<u8> {
 
 test "striking an area reaches viewers, and leaves the rest of a line for a later strike" {
   with_mural(times => {
-    var steady = onlooker("steady"), roaming = onlooker("roaming")
+    var steady = onlooker("steady", wide_view), roaming = onlooker("roaming", wide_view)
     expect send("roaming", client.watch(last_pixel)) == [:ok]
     expect send("mod", client.strike_area("van", mural)) == [:struck(11)]
 
     expect steady.apply(receive("steady")) == []
-    expect roaming.apply(send("roaming", client.watch(corner, roaming.held()))) == [:ok]
+    expect roaming.apply(send("roaming", client.watch(wide_view, roaming.held()))) == [:ok]
     for screen in [steady, roaming] {
       expect along_the_line(screen)
         == [3, 3, 3, 3, 3, 12, 12, 12, 10, 12, 12, 12, 12, 0, 0, 3, 3, 3, 3, 3]
@@ -209,7 +188,7 @@ test "striking an area reaches viewers, and leaves the rest of a line for a late
 
     crash_and_restart()
     expect send("mod", client.strike("van", times.van_line, times.van_line)) == [:struck(10)]
-    expect along_the_line(look("mod", corner))
+    expect along_the_line(look("mod", wide_view))
       == [0, 0, 0, 12, 12, 12, 12, 12, 10, 12, 12, 12, 12, 0, 0, 0, 0, 0, 0, 0]
   })
 }
@@ -224,7 +203,7 @@ test "strikes that overlap and run together count each mark once" {
     for i in 0..3 { connect_as("mod-{i}", moderator_token) }
     replies = simulate(only: [], () => tasks.map_index(3, i => send("mod-{i}", strikes[i])))
     expect replies is [[:struck(a)], [:struck(b)], [:struck(c)]] and a + b + c == 21
-    expect look("mod", corner).color_at(33, 5) == 10
+    expect look("mod", wide_view).color_at(33, 5) == 10
   })
 }
 
@@ -235,7 +214,7 @@ test "a strike of an area finishes unasked after a crash" {
       expect send("van", client.line(9, 100, y, 199, y)) is [:drawn(..)]
     }
 
-    var before = onlooker("before")
+    var before = onlooker("before", wide_view)
     set_disk_fault(:slow(1s))
     area = Rectangle { x: 125, y: 110, width: 50, height: 80 }
     expect send("mod", client.strike_area("van", area)) == []
@@ -249,7 +228,7 @@ test "a strike of an area finishes unasked after a crash" {
     wait(10s)
     expect send("mod", client.survey(Rectangle { x: 100, y: 100, width: 100, height: 100 }))
       is [:surveyed(0, [("van", 6000, 6000, _, _)])]
-    after = onlooker("after")
+    after = onlooker("after", wide_view)
     expect after.count(9) == 6000
     for x in 125..175 {
       for y in 110..190 { expect after.color_at(x, y) == 0 }
@@ -261,9 +240,7 @@ test "an area can be struck on a full disk, past strokes that are outside it" {
   with_mural(_ => {
     expect send("van", client.line(9, 0, 9, 1023, 9) + client.line(9, 0, 10, 1023, 10))
       is [:drawn(..), :drawn(..)]
-    main_host().edit_disk(disk => { disk.free_bytes = 0 })
-    expect send("van", client.line(9, 0, 31, 4095, 31)) == [:refused("try_later")]
-    wait(10s)
+    fill_disk("van")
     expect send("mod", client.strike_area("van", mural)) == [:struck(11)]
   })
 }
@@ -295,7 +272,7 @@ fn expect_refused(connection: Str, asked: [List<u8>], reason: Str) {
 
 test "only a moderator may ask about an area, and nobody else learns who's enrolled" {
   with_mural(_ => {
-    _ = onlooker("onlooker")
+    _ = onlooker("onlooker", wide_view)
     for caller in ["ann", "onlooker"] {
       expect_refused(caller, requests("van", mural) + requests("zed", mural), "forbidden")
     }
@@ -304,7 +281,7 @@ test "only a moderator may ask about an area, and nobody else learns who's enrol
 
 test "a request needs a real area, span and name" {
   with_mural(_ => {
-    _ = look("mod", corner)  // Any change would arrive with a refusal.
+    _ = look("mod", wide_view)  // Any change would arrive with a refusal.
     for area in [
       Rectangle { ..mural, width: 0 },
       Rectangle { ..mural, height: 0 },

@@ -4,39 +4,21 @@ import tasks
 import server/scenarios { checkpoint, move_clock, port, set_disk_fault, wait }
 import /test/support/caller { Caller }
 import /test/support/client { Message, Rectangle }
-import ./main
-import ./scenes { connect, moderator_token, send, send_last }
+import ./scenes {
+  arguments, connect, corner, moderator_token, send, send_last, signed_in, start_server, Tokens,
+}
 
 with scenarios
 
-const corner = Rectangle { x: 0, y: 0, width: 64, height: 64 }
 const try_later: Message = :refused("try_later")
-
-data Tokens { ann: Text, bob: Text }
 
 // Runs `scenario` on a fresh server with room for that many connections, where ann and bob are
 // enrolled and nobody is connected.
 fn with_room(room: Int, scenario: fn(Tokens)) {
-  scenarios.run(
-    () => {
-      main.run(max_connections: room) catch _ { return 1 }
-      0
-    },
-    settings: [
-      "--listen",
-      "127.0.0.1:{port}",
-      "--refill",
-      "1h",
-      "MODERATORS=mod:{moderator_token}",
-    ],
-    () => scenario(Tokens {
-      ann: new_token(client.enroll("ann")),
-      bob: new_token(client.enroll("bob")),
-    }),
-  )
+  start_server(arguments(paint: none, refill: 1h), room, () => {
+    scenario(Tokens { ann: new_token(client.enroll("ann")), bob: new_token(client.enroll("bob")) })
+  })
 }
-
-fn signed_in(token: Str) -> Caller { Caller(port, client.sign_in(token)) }
 
 // Has a moderator connect, ask for a painter's token and leave.
 fn new_token(request: List<u8>) -> Text {

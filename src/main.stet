@@ -109,4 +109,4 @@ pub fn run(max_connections: Int?) {
 
 // The exit code is 2 for a bad setting, 3 if the data is in use, 4 if it's damaged, and 1 for any
 // other failure.
-fn main() { run(max_connections: none) }
+pub fn main() { run(max_connections: none) }

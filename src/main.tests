@@ -2,37 +2,16 @@
 import codec
 import tasks
 import server/scenarios {
-  becomes_true, checkpoint, close, count_writes_containing, kill, main_host, move_clock, power_loss,
+  becomes_true, checkpoint, close, count_writes_containing, kill, move_clock, power_loss,
   send_sigterm, set_disk_fault, start, wait,
 }
 import /test/support/client { Message, Rectangle, Screen, TileVersion }
 import ./scenes {
-  connect, connect_as, enroll, join, look, marks_at, moderator_token, receive, replace_token, send,
-  send_last,
+  arguments, connect, connect_as, corner, enroll, fill_disk, join, look, marks_at, moderator_token,
+  onlooker, receive, replace_token, send, send_last, vandalize_rows, with_server,
 }
 
 with scenarios
-
-// Starts the server, signs a moderator in on the connection "mod", and runs `scenario`. Painters
-// have `paint` units of paint, and get one back each hour.
-fn with_server(paint: Int = 100, scenario: fn()) {
-  scenarios.run(
-    main,
-    settings: [
-      "--listen",
-      "127.0.0.1:8090",
-      "--paint",
-      "{paint}",
-      "--refill",
-      "1h",
-      "MODERATORS=mod:{moderator_token}",
-    ],
-    () => {
-      connect_as("mod", moderator_token)
-      scenario()
-    },
-  )
-}
 
 // ## Connections and roles
 
@@ -138,8 +117,7 @@ test "a painter whose token is replaced keeps their paint and their work" {
 test "replacing a token needs a moderator, and a painter who exists" {
   with_server(() => {
     join(["ann", "bob"])
-    connect("onlooker")
-    _ = look("onlooker", corner)
+    _ = onlooker("onlooker")
     for (connection, name, reason) in [
       ("mod", "cy", "no_such_painter"),
       ("mod", "Ann", "out_of_range"),
@@ -244,7 +222,7 @@ test "neither a new token nor a restart gives paint back" {
 
 // Restarts the server with another capacity, and signs "mod" and "ann" in again.
 fn restart_with_capacity(capacity: Int, anns_token: Str) {
-  start(["--listen", "127.0.0.1:8090", "--paint", "{capacity}", "--refill", "1h"])
+  start(arguments(paint: capacity, refill: 1h))
   for (name, token) in [("mod", moderator_token), ("ann", anns_token)] {
     close(name)
     expect send(name, client.greeting) is [:hello(told, _, _)] and told == capacity
@@ -327,7 +305,6 @@ test "a replaced token stops working on a connection that was already open" {
 
 // ## Watching
 
-const corner = Rectangle { x: 0, y: 0, width: 64, height: 64 }
 const far_away = Rectangle { x: 65_000, y: 65_000, width: 536, height: 536 }
 
 test "a viewer is sent the changes in the tiles that they watch, however long they wait" {
@@ -366,8 +343,7 @@ test "panning back sends a pixel that changed and changed back, but only once" {
     join(["ann", "bob"])
     expect send("ann", client.dot(12, 1, 0)) is [:drawn(..)]
     first_tile = Rectangle { x: 0, y: 0, width: 32, height: 32 }
-    connect("viewer")
-    var screen = look("viewer", first_tile)
+    var screen = onlooker("viewer", first_tile)
     expect send("viewer", client.watch(Rectangle { ..first_tile, x: 1000 })) == [:ok]
 
     expect send("bob", client.dot(3, 1, 0) + client.undo()) is [:drawn(..), :ok]
@@ -425,8 +401,7 @@ const strip = Rectangle { x: 0, y: 0, width: 2048, height: 32 }
 // more than its connection can hold. After those, color 9 comes and goes, and color 2 stays.
 fn paint_past_a_stalled_viewer() {
   join(["ann", "vandal"])
-  connect("viewer")
-  _ = look("viewer", strip)
+  _ = onlooker("viewer", strip)
   for y in 0..14 {
     expect send("ann", client.line(1, 0, y, 2047, y)) is [:drawn(2048, _)]
   }
@@ -675,31 +650,17 @@ test "two strikes and a painter at once remove each mark once, and keep the pain
 
 test "whatever fails, a strike that has begun is finished" {
   set_time_limit(120s)
-  scenarios.run(
-    main,
-    settings: ["--listen", "127.0.0.1:8090", "MODERATORS=mod:{moderator_token}"],
-    () => {
-      connect_as("mod", moderator_token)
-      join(["vandal"])
+  with_server(paint: none, refill: none, () => {
+    join(["vandal"])
 
-      // The line fills a batch, so the dot is left for a second one.
-      _ = send("vandal", client.line(9, 0, 0, 1023, 0) + client.dot(9, 0, 1))
-      replies = simulate(() => send("mod", client.strike_everything("vandal")))
-      wait(2m)
+    // The line fills a batch, so the dot is left for a second one.
+    _ = send("vandal", client.line(9, 0, 0, 1023, 0) + client.dot(9, 0, 1))
+    replies = simulate(() => send("mod", client.strike_everything("vandal")))
+    wait(2m)
 
-      connect("viewer")
-      left = look("viewer", corner).count(9)
-      expect left == 0 or (left == 65 and replies is not [:struck(_)])
-    },
-  )
-}
-
-// Each row takes a strike one batch.
-fn vandalize_three_rows() {
-  join(["vandal"])
-  for y in 0..3 {
-    expect send("vandal", client.line(9, 0, y, 1023, y)) is [:drawn(..)]
-  }
+    left = onlooker("viewer").count(9)
+    expect left == 0 or (left == 65 and replies is not [:struck(_)])
+  })
 }
 
 // Leaves a strike under way, with each batch waiting for the disk.
@@ -711,7 +672,7 @@ fn begin_slow_strike() {
 test "a strike goes on after its moderator leaves or the server is shut down" {
   set_time_limit(120s)
   with_server(paint: 4096, () => {
-    vandalize_three_rows()
+    vandalize_rows(3)
     begin_slow_strike()
     if each(true, false) {
       close("mod")
@@ -724,18 +685,17 @@ test "a strike goes on after its moderator leaves or the server is shut down" {
     }
 
     wait(1m)
-    connect("viewer")
-    expect look("viewer", strip).count(9) == 0
+    expect onlooker("viewer", strip).count(9) == 0
   })
 }
 
 test "a small strike doesn't wait for the end of a large one" {
   set_time_limit(120s)
   with_server(paint: 8192, () => {
-    join(["ann", "vandal"])
+    join(["ann"])
     connect_as("other mod", moderator_token)
     _ = send("ann", client.dot(1, 0, 9))
-    for y in 0..8 { _ = send("vandal", client.line(9, 0, y, 1023, y)) }
+    vandalize_rows(8)
     begin_slow_strike()
 
     expect send("other mod", client.strike_everything("ann")) == []
@@ -751,7 +711,7 @@ test "a strike never waits for the clock, however it's set before or during the 
   step = each(-50s, -1h, 1h)
   (earlier, meanwhile) = each((step, 0s), (0s, step), (-step, step))
   with_server(paint: 4096, () => {
-    vandalize_three_rows()
+    vandalize_rows(3)
     move_clock(earlier)
     begin_slow_strike()
     move_clock(meanwhile)
@@ -762,18 +722,11 @@ test "a strike never waits for the clock, however it's set before or during the 
   })
 }
 
-// Leaves the store only its reserve, which the connection "vandal" finds too little for a stroke.
-fn fill_disk() {
-  main_host().edit_disk(disk => { disk.free_bytes = 0 })
-  expect send("vandal", client.line(9, 0, 31, 1023, 31)) == [:refused("try_later")]
-  wait(10s)
-}
-
 test "a vandal can be locked out and struck on a full disk" {
   with_server(paint: 4096, () => {
     join(["vandal"])
     _ = send("vandal", client.line(9, 0, 0, 39, 0))
-    fill_disk()
+    fill_disk("vandal")
     _ = replace_token("vandal")
     _ = enroll("newcomer")
     expect send("mod", client.strike_everything("vandal")) == [:struck(40)]

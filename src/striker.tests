@@ -1,54 +1,25 @@
 // Tests how long a moderator waits for a strike, with the real main on a simulated network, disk
 // and clock.
-import server/scenarios { DiskFault, port, set_disk_fault, start, wait }
-import /test/support/caller { Caller }
+import server/scenarios { DiskFault, set_disk_fault, start, wait }
 import /test/support/client { Rectangle }
-import ./main
-import ./scenes { connect_as, enroll, join, moderator_token, receive, send }
+import ./scenes {
+  enroll, join, moderator_token, receive, send, signed_in, vandalize_rows, with_server,
+}
 
 with scenarios
 
 const rows = Rectangle { x: 0, y: 0, width: 1024, height: 12 }
 
-// Starts the server, and signs in "mod" and "bob".
-fn with_server(scenario: fn()) {
-  scenarios.run(
-    () => {
-      main.run(max_connections: none) catch _ { return 1 }
-      0
-    },
-    settings: [
-      "--listen",
-      "127.0.0.1:8090",
-      "--paint",
-      "100000",
-      "MODERATORS=mod:{moderator_token}",
-    ],
-    () => {
-      connect_as("mod", moderator_token)
-      join(["bob"])
-      scenario()
-    },
-  )
-}
-
 // ## When saving fails
-
-// Each row takes a strike one batch.
-fn paint_rows() {
-  for y in 0..rows.height {
-    expect send("bob", client.line(3, 0, y, 1023, y)) is [:drawn(1024, _)]
-  }
-}
 
 fn are_rows_clear() -> Bool { send("mod", client.survey(rows)) == [:surveyed(0, [])] }
 
 test "a strike that can't be saved for ten seconds gets held_up, and finishes unasked" {
   set_time_limit(120s)
-  with_server(() => {
-    paint_rows()
+  with_server(paint: 100_000, () => {
+    vandalize_rows(rows.height)
     set_disk_fault(:error_after(3))
-    expect send("mod", client.strike_everything("bob") + client.inspect(0, 11)) == []
+    expect send("mod", client.strike_everything("vandal") + client.inspect(0, 11)) == []
     wait(5s)
     expect receive("mod") == []  // Each of these silences took two seconds.
     wait(4s)
@@ -62,10 +33,10 @@ test "a strike that can't be saved for ten seconds gets held_up, and finishes un
 
 test "a strike that's only slow gets STRUCK" {
   set_time_limit(120s)
-  with_server(() => {
-    paint_rows()
+  with_server(paint: 100_000, () => {
+    vandalize_rows(rows.height)
     set_disk_fault(:slow(each(2s, 12s)))
-    expect send("mod", client.strike_everything("bob")) == []
+    expect send("mod", client.strike_everything("vandal")) == []
     wait(5m)
     expect receive("mod") == [:struck(12_288)]
   })
@@ -74,11 +45,11 @@ test "a strike that's only slow gets STRUCK" {
 // The strike gets a little further before each outage, and the disk is very slow after the last.
 test "whatever the outages, a strike gets one reply, which is held_up just if one was long" {
   set_time_limit(120s)
-  request = each(client.strike_everything("bob"), client.strike_area("bob", rows))
+  request = each(client.strike_everything("vandal"), client.strike_area("vandal", rows))
   fault: DiskFault = each(:error, :full)
   outages = each([8s, 8s], [3s, 13s], [13s, 13s])
-  with_server(() => {
-    paint_rows()
+  with_server(paint: 100_000, () => {
+    vandalize_rows(rows.height)
     set_disk_fault(:slow(1s))
     var replies = send("mod", request), was_long = false
     for outage in outages {
@@ -100,8 +71,6 @@ test "whatever the outages, a strike gets one reply, which is held_up just if on
 
 // ## When the canvas is busy
 
-fn signed_in(token: Str) -> Caller { Caller(port, client.sign_in(token)) }
-
 fn time_of(work: fn()) -> Duration {
   started_at = Clock.monotonic()
   work()
@@ -110,7 +79,7 @@ fn time_of(work: fn()) -> Duration {
 
 test "twenty small strikes take under three seconds while long lines are drawn" {
   set_time_limit(120s)
-  with_server(() => {
+  with_server(paint: 100_000, () => {
     for i in 0..20 {
       var painter = signed_in(enroll("p{i}"))
       painter.draw([client.line(5, 0, i, 9, i)], 10)
@@ -138,7 +107,8 @@ type Event = nothing | restart | dot | long_line | long_line_undone | large_stri
 test "whatever has just happened, a small strike is answered at once" {
   set_time_limit(120s)
   (event, pause) = (each(Event.all), each(0s, 300ms))
-  with_server(() => {
+  with_server(paint: 100_000, () => {
+    join(["bob"])
     expect send("bob", client.line(5, 0, 0, 9, 0)) is [:drawn(..)]
     var ann = signed_in(enroll("ann"))
     long_line = client.line(3, 0, 9, 4095, 9)

@@ -1,56 +1,31 @@
 // Tests UNDO, with the real main on a simulated network, disk and clock.
 import tasks
-import server/scenarios { close, kill, main_host, power_loss, set_disk_fault, start, wait }
+import server/scenarios { close, kill, power_loss, set_disk_fault, start, wait }
 import /test/support/client { Message, Rectangle, Screen }
-import ./main
 import ./scenes {
-  connect, connect_as, enroll, look, marks_at, moderator_token, receive, replace_token, send,
-  send_and_await, send_last,
+  connect_as, corner, enroll, look, marks_at, moderator_token, onlooker, receive, replace_token,
+  send, send_and_await, send_last, set_free_bytes, Tokens, with_server,
 }
 
 with scenarios
 
-const corner = Rectangle { x: 0, y: 0, width: 64, height: 64 }
 const nothing_to_undo: Message = :refused("nothing_to_undo")
 
 // The colors from (28,5) to (44,5).
 const both_lines: List<u8> = [12, 12, 12, 12, 12, 12, 12, 3, 3, 3, 3, 3, 3, 3, 3, 3, 3]
 const only_anns_line: List<u8> = [12, 12, 12, 12, 12, 12, 12, 12, 12, 12, 0, 0, 0, 0, 0, 0, 0]
 
-data Tokens { ann: Text, bob: Text }
-
 // Starts the server, and signs in "mod", "ann" and "bob". Ann draws a line, and Bob draws another
 // over its last three pixels.
 fn with_two_lines(scenario: fn(Tokens)) {
-  scenarios.run(
-    () => {
-      main.run(max_connections: none) catch _ { return 1 }
-      0
-    },
-    settings: [
-      "--listen",
-      "127.0.0.1:8090",
-      "--paint",
-      "100",
-      "--refill",
-      "24h",
-      "MODERATORS=mod:{moderator_token}",
-    ],
-    () => {
-      connect_as("mod", moderator_token)
-      tokens = Tokens { ann: enroll("ann"), bob: enroll("bob") }
-      connect_as("ann", tokens.ann)
-      connect_as("bob", tokens.bob)
-      expect send("ann", client.line(12, 28, 5, 37, 5)) == [:drawn(10, 90)]
-      expect send("bob", client.line(3, 35, 5, 44, 5)) == [:drawn(10, 90)]
-      scenario(tokens)
-    },
-  )
-}
-
-fn onlooker(connection: Str) -> Screen {
-  connect(connection)
-  look(connection, corner)
+  with_server(refill: 24h, () => {
+    tokens = Tokens { ann: enroll("ann"), bob: enroll("bob") }
+    connect_as("ann", tokens.ann)
+    connect_as("bob", tokens.bob)
+    expect send("ann", client.line(12, 28, 5, 37, 5)) == [:drawn(10, 90)]
+    expect send("bob", client.line(3, 35, 5, 44, 5)) == [:drawn(10, 90)]
+    scenario(tokens)
+  })
 }
 
 // Returns what a new onlooker sees.
@@ -195,16 +170,11 @@ test "UNDO needs a painter with a current token, and has no fields" {
 
 // ## When the disk fails
 
-// Leaves the store that many bytes beyond its reserve, and gives it time to notice more room.
-fn set_free_bytes(count: Int) {
-  main_host().edit_disk(disk => { disk.free_bytes = count })
-  wait(1m)
-}
-
 test "on a full disk UNDO is refused as a stroke is, and works once there's room" {
   with_two_lines(tokens => {
     connect_as("second", tokens.bob)
     set_free_bytes(0)
+    wait(1m)
 
     // Either a stroke or the UNDO is the first to find the disk full.
     if each(true, false) {
@@ -218,6 +188,7 @@ test "on a full disk UNDO is refused as a stroke is, and works once there's room
     expect lines_on(picture()) == both_lines
 
     set_free_bytes(1 << 40)
+    wait(1m)  // for the store to notice
     expect send("bob", client.undo()) == [:ok]
     expect lines_on(picture()) == only_anns_line
   })
