@@ -2,13 +2,13 @@
 import codec
 import tasks
 import server/scenarios {
-  becomes_true, checkpoint, close, count_writes_containing, kill, move_clock, power_loss,
-  send_sigterm, set_disk_fault, start, wait,
+  checkpoint, close, count_writes_containing, kill, move_clock, power_loss, send_sigterm,
+  set_disk_fault, start, wait,
 }
 import /test/support/client { Message, Rectangle, Screen, TileVersion }
-import ./scenes {
-  arguments, connect, connect_as, corner, enroll, fill_disk, join, look, marks_at, moderator_token,
-  onlooker, receive, replace_token, send, send_last, vandalize_rows, with_server,
+import ./scenes/helpers {
+  strip, arguments, connect, connect_as, corner, enroll, join, look, marks_at, moderator_token,
+  onlooker, receive, replace_token, send, send_last, with_server,
 }
 
 with scenarios
@@ -395,8 +395,6 @@ test "a viewer who pans while others paint and strike ends up with the picture" 
   })
 }
 
-const strip = Rectangle { x: 0, y: 0, width: 2048, height: 32 }
-
 // Has others paint and strike in `strip`, while "viewer" reads nothing. Ann's lines in color 1 are
 // more than its connection can hold. After those, color 9 comes and goes, and color 2 stays.
 fn paint_past_a_stalled_viewer() {
@@ -584,154 +582,6 @@ test "whatever fails, a fill is painted and paid for whole or not at all, and a 
     outcome = (look("ann again", corner).count(5), send("ann again", client.check_paint()))
     expect outcome is (6, [:paint(90)])
       or (outcome is (0, [:paint(96)]) and replies is not [:drawn(..)])
-  })
-}
-
-// ## Strikes
-
-test "a moderator finds a vandal, and viewers see what was beneath" {
-  with_server(() => {
-    join(["ann", "vandal"])
-    _ = send("vandal", client.dot(7, 0, 0))
-    _ = send("ann", client.dot(1, 1, 0))
-    _ = send("vandal", client.line(9, 0, 0, 3, 0))
-    _ = send("ann", client.dot(2, 2, 0))
-    var screen = look("ann", corner)
-
-    [:marks([mark])] = send("mod", client.inspect(3, 0)) else panic("there's one mark")
-    expect send("mod", client.strike(mark.painter, mark.time, mark.time)) == [:struck(4)]
-    expect screen.apply(receive("ann")) == []
-    expect List.filled_by(4, x => screen.color_at(x, 0)) == [7, 1, 2, 0]
-    expect marks_at(2, 0) == [("ann", 2)]
-    expect send("vandal", client.check_paint()) == [:paint(95)]
-  })
-}
-
-test "a strike needs a moderator, a painter who exists and a real span" {
-  with_server(() => {
-    connect("visitor")
-    join(["ann"])
-    _ = send("ann", client.dot(1, 0, 0))
-    for (connection, request, reason) in [
-      ("visitor", client.strike_everything("ann"), "forbidden"),
-      ("ann", client.strike_everything("ann"), "forbidden"),
-      ("mod", client.strike_everything("anne"), "no_such_painter"),
-      ("mod", client.strike("ann", 2, 1), "out_of_range"),
-      ("mod", client.strike("ann", 0, u64.max_value()), "out_of_range"),
-    ] {
-      expect send(connection, request) == [:refused(reason)]
-    }
-
-    expect marks_at(0, 0) == [("ann", 1)]
-  })
-}
-
-test "two strikes and a painter at once remove each mark once, and keep the painter's" {
-  with_server(() => {
-    connect_as("other mod", moderator_token)
-    join(["ann", "vandal"])
-    _ = send("vandal", client.line(9, 0, 0, 39, 0))
-    var screen = look("vandal", corner)
-
-    (first, second, _) = simulate(
-      only: [],
-      () => tasks.all(
-        () => send("mod", client.strike_everything("vandal")),
-        () => send("other mod", client.strike_everything("vandal")),
-        () => send("ann", client.line(1, 30, 0, 34, 0)),
-      ),
-    )
-    expect (first, second) is ([:struck(some_marks)], [:struck(the_rest)])
-      and some_marks + the_rest == 40
-    _ = screen.apply(receive("vandal"))
-    expect (screen.count(9), screen.count(1)) == (0, 5)
-  })
-}
-
-test "whatever fails, a strike that has begun is finished" {
-  set_time_limit(120s)
-  with_server(paint: none, refill: none, () => {
-    join(["vandal"])
-
-    // The line fills a batch, so the dot is left for a second one.
-    _ = send("vandal", client.line(9, 0, 0, 1023, 0) + client.dot(9, 0, 1))
-    replies = simulate(() => send("mod", client.strike_everything("vandal")))
-    wait(2m)
-
-    left = onlooker("viewer").count(9)
-    expect left == 0 or (left == 65 and replies is not [:struck(_)])
-  })
-}
-
-// Leaves a strike under way, with each batch waiting for the disk.
-fn begin_slow_strike() {
-  set_disk_fault(:slow(1s))
-  expect send("mod", client.strike_everything("vandal")) == []
-}
-
-test "a strike goes on after its moderator leaves or the server is shut down" {
-  set_time_limit(120s)
-  with_server(paint: 4096, () => {
-    vandalize_rows(3)
-    begin_slow_strike()
-    if each(true, false) {
-      close("mod")
-      set_disk_fault(:ok)
-    } else {
-      send_sigterm()
-      expect send_last("mod", []) == []
-      set_disk_fault(:ok)
-      start([])
-    }
-
-    wait(1m)
-    expect onlooker("viewer", strip).count(9) == 0
-  })
-}
-
-test "a small strike doesn't wait for the end of a large one" {
-  set_time_limit(120s)
-  with_server(paint: 8192, () => {
-    join(["ann"])
-    connect_as("other mod", moderator_token)
-    _ = send("ann", client.dot(1, 0, 9))
-    vandalize_rows(8)
-    begin_slow_strike()
-
-    expect send("other mod", client.strike_everything("ann")) == []
-    expect becomes_true(1m, () => receive("other mod") == [:struck(1)])
-    expect look("other mod", strip).count(9) > 0
-    set_disk_fault(:ok)
-  })
-}
-
-// The store's time stands still through a step back of under a minute, and follows a larger one.
-test "a strike never waits for the clock, however it's set before or during the strike" {
-  set_time_limit(120s)
-  step = each(-50s, -1h, 1h)
-  (earlier, meanwhile) = each((step, 0s), (0s, step), (-step, step))
-  with_server(paint: 4096, () => {
-    vandalize_rows(3)
-    move_clock(earlier)
-    begin_slow_strike()
-    move_clock(meanwhile)
-    set_disk_fault(:ok)
-    wait(5s)
-    expect look("vandal", strip).count(9) == 0
-    expect receive("mod") == [:struck(3072)]
-  })
-}
-
-test "a vandal can be locked out and struck on a full disk" {
-  with_server(paint: 4096, () => {
-    join(["vandal"])
-    _ = send("vandal", client.line(9, 0, 0, 39, 0))
-    fill_disk("vandal")
-    _ = replace_token("vandal")
-    _ = enroll("newcomer")
-    expect send("mod", client.strike_everything("vandal")) == [:struck(40)]
-    expect send("mod", client.strike_everything("vandal")) == [:struck(0)]
-    expect look("mod", corner).count(9) == 0
   })
 }
 

@@ -1,11 +1,12 @@
-// Helpers for the tests that run the real main on a simulated network, disk and clock.
+// Helpers for this folder's tests, which run the real main on a simulated network, disk and clock.
 import server/scenarios { main_host, port, Reply, wait, write_bytes, write_bytes_until }
 import /test/support/caller { Caller }
 import /test/support/client { Message, Rectangle, Screen }
-import ./main
+import ../main
 
 pub const moderator_token = "the-moderators-long-token"
 pub const corner = Rectangle { x: 0, y: 0, width: 64, height: 64 }
+pub const strip = Rectangle { x: 0, y: 0, width: 2048, height: 32 }
 
 pub data Tokens { ann: Text, bob: Text }
 
@@ -100,14 +101,6 @@ pub fn replace_token(name: Str) -> Text {
 // Enrolls each painter, and signs them in on a connection with their name.
 pub fn join(names: [Str]) {
   for name in names { connect_as(name, enroll(name)) }
-}
-
-// Has a new painter, "vandal", draw that many rows in color 9. Each takes a strike one batch.
-pub fn vandalize_rows(count: Size) {
-  join(["vandal"])
-  for y in 0..count {
-    expect send("vandal", client.line(9, 0, y, 1023, y)) is [:drawn(1024, _)]
-  }
 }
 
 // Returns who painted each of a pixel's marks and in what color, with the latest first.

@@ -1,10 +1,10 @@
-// These tests crowd the real server, on a simulated network, disk and clock.
+// Tests the limits on connections, by crowding the server.
 import fake_net
 import tasks
 import server/scenarios { checkpoint, move_clock, port, set_disk_fault, wait }
 import /test/support/caller { Caller }
 import /test/support/client { Message, Rectangle }
-import ./scenes {
+import ./helpers {
   arguments, connect, corner, moderator_token, send, send_last, signed_in, start_server, Tokens,
 }
 

@@ -1,8 +1,8 @@
-// Tests UNDO, with the real main on a simulated network, disk and clock.
+// Tests UNDO.
 import tasks
 import server/scenarios { close, kill, power_loss, set_disk_fault, start, wait }
 import /test/support/client { Message, Rectangle, Screen }
-import ./scenes {
+import ./helpers {
   connect_as, corner, enroll, look, marks_at, moderator_token, onlooker, receive, replace_token,
   send, send_and_await, send_last, set_free_bytes, Tokens, with_server,
 }

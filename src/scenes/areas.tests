@@ -1,10 +1,10 @@
-// Tests the requests about an area, with the real main on a simulated network, disk and clock.
+// Tests the requests about an area: SURVEY, PREVIEW and STRIKE_AREA.
 import tasks
 import server/scenarios {
   becomes_true, checkpoint, close, kill, move_clock, set_disk_fault, start, wait,
 }
 import /test/support/client { Rectangle, Screen, Span, Tally }
-import ./scenes {
+import ./helpers {
   connect_as, enroll, fill_disk, join, look, marks_at, moderator_token, onlooker, receive, send,
   send_and_await, with_server,
 }
