@@ -125,3 +125,8 @@ pub fn onlooker(connection: Str, area: Rectangle = corner) -> Screen {
 // ## Callers, whose replies are read as soon as they arrive
 
 pub fn signed_in(token: Str) -> Caller { Caller(port, client.sign_in(token)) }
+
+// ## Strokes
+
+// Returns a line that cuts off the canvas's top left corner, leaving `size` pixels on each edge.
+pub fn fence(size: Int) -> List<u8> { client.line(3, 0, size, size, 0) }
