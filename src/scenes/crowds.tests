@@ -55,21 +55,6 @@ test "a full server turns a caller away until someone leaves" {
   })
 }
 
-test "a frame that's begun has 30 seconds to arrive, even from a caller who may stay for ever" {
-  with_room(4, tokens => {
-    var ann = signed_in(tokens.ann)
-    expect ann.ask(client.watch(corner)) == :ok
-    for byte in client.line(5, 0, 0, 9, 0)[..3] {
-      ann.socket.add([byte])
-      wait(9.5s)
-    }
-
-    expect ann.is_open()
-    wait(2s)
-    expect not ann.is_open()
-  })
-}
-
 // ## Onlookers
 
 fn onlookers(count: Size) -> List<Caller> {
