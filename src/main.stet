@@ -15,6 +15,7 @@ import ./history { History }
 import ./paint { Allowance, Amount, Interval, Ration }
 import ./painters { Painters }
 import ./places { Places, Register }
+import ./room { Room }
 import ./seats { Hall, Seating }
 import ./secrets  // so that its claims are proved
 import ./session { Session, Setup }
@@ -44,12 +45,6 @@ const listener_settings = listener.Options {
   files_per_connection: 0,
 }
 
-// The most is while a whole region's tiles are being sent.
-const memory_per_seat = 512 << 10
-
-// The listener's slots for connections that have no seat, since they're arriving or being closed.
-const spare_slots = 64
-
 data Options is cli.Cli {
   listen: net.Address,    // where clients connect
   paint: Amount = 4096,   // the most paint that a painter can hold, in pixels
@@ -72,21 +67,6 @@ fn serve(address: net.Address, listening: listener.Options, setup: Setup) {
   if not has_listened { tasks.quit(1) }
 }
 
-// Returns how many connections there's room for, and how many slots the listener needs. Its spare
-// ones take little memory, so they only come out of the room if open files are short.
-fn measure_room(max_connections: Int?) -> (Int, Int) {
-  seated = listener.Options {
-    ..listener_settings,
-    max_connections,
-    memory_per_connection: memory_per_seat,
-  }
-
-  most = seated.effective_max_connections()
-  with_spares = listener.Options { ..listener_settings, max_connections: most + spare_slots }
-  slots = with_spares.effective_max_connections()
-  (min(most, slots - min(spare_slots, slots / 8)), slots)
-}
-
 // With no `max_connections`, the server has room for as many as its memory and open files allow.
 pub fn run(max_connections: Int?) {
   system.private_file_modes()  // so that this machine's other users can't read what it saves
@@ -97,11 +77,11 @@ pub fn run(max_connections: Int?) {
     epoch: u64(Random.below(Int.max_value())),
   }
 
-  (room, slots) = measure_room(max_connections)
-  listening = listener.Options { ..listener_settings, max_connections: slots }
+  room = Room.measure(listener.Options { ..listener_settings, max_connections })
+  listening = listener.Options { ..listener_settings, max_connections: room.slots }
   with saved_state.Store = saved_state_disk.open(database),
-      Places = Register(room),
-      Seating = Hall(room),
+      Places = Register(room.seats),
+      Seating = Hall(room.seats),
       Holdups = FailingStrikes() {
     database.upkeep().run(() => serve(options.listen, listening, setup))
   }

@@ -1,4 +1,5 @@
 // Limits how many connections the onlookers, or one painter, may hold. Nothing here is saved.
+// src/room.stet says how places relate to seats.
 must only panic explicitly  // A panic in a shared value would end the server.
 
 import ./painters { Badge }

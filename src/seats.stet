@@ -1,5 +1,6 @@
-// Shares out the server's room. Each connection has a seat, and one that has yet to sign in or
-// watch may lose it to a newcomer. Nothing here is saved.
+// Shares out the server's room, which src/room.stet explains. Each connection has a seat. A
+// stranger may lose theirs to a newcomer, until they settle it by signing in or watching.
+// Nothing here is saved.
 must only panic explicitly  // A panic in a shared value would end the server.
 
 import sorted { SortedMap }
@@ -29,48 +30,48 @@ pub fn Seat.wait_until_lost(self) {
 pub type Hall {
   room: Size,
   settled: Set<Int> = Set(),
-  undecided: SortedMap<Int, ()> = SortedMap(),
+  strangers: SortedMap<Int, ()> = SortedMap(),
   next_id: Int = 0,
 }
-  claim @undecided.is_valid()
-  claim @settled.size + @undecided.size <= @room
+  claim @strangers.is_valid()
+  claim @settled.size + @strangers.size <= @room
   claim every id: Int {
-    if @settled.has(id) or @undecided.has(id) {
-      id < @next_id and @settled.has(id) != @undecided.has(id)
+    if @settled.has(id) or @strangers.has(id) {
+      id < @next_id and @settled.has(id) != @strangers.has(id)
     }
   }
 
 // `room` is how many connections the server has room for.
 pub fn Hall.new(room: Size) -> Hall { Hall { room } }
 
-fn Hall.has(self, id: Int) -> Bool { @settled.has(id) or @undecided.has(id) }
+fn Hall.has(self, id: Int) -> Bool { @settled.has(id) or @strangers.has(id) }
 
 fn Hall.admit(edit self) -> Int? {
-  // Undecided connections never keep a newcomer out, and settled ones never make way.
+  // Strangers never keep a newcomer out, and settled connections never make way.
   claim (result is none) == (@settled.size == @room)
   claim @room == old @room and identical(@settled, old @settled)
 
   // The newcomer comes after everyone else. Just the earliest makes way, and only if it has to.
-  spec was_full = old @settled.size + old @undecided.size == old @room
+  spec was_full = old @settled.size + old @strangers.size == old @room
   claim if result is some(id) { id == old @next_id }
   claim every id: Int {
     is_earliest = every other: Int {
-      if (old @undecided).has(other) { id <= other }
+      if (old @strangers).has(other) { id <= other }
     }
 
-    @undecided.has(id)
-      == (result == id or ((old @undecided).has(id) and not (was_full and is_earliest)))
+    @strangers.has(id)
+      == (result == id or ((old @strangers).has(id) and not (was_full and is_earliest)))
   }
 
-  if @settled.size + @undecided.size == @room {
-    earliest = try @undecided.pop_first()
-    prove (old @undecided).has(earliest.key)
+  if @settled.size + @strangers.size == @room {
+    earliest = try @strangers.pop_first()
+    prove (old @strangers).has(earliest.key)
     seat_lost.derive(earliest.key).wake_all()
   }
 
   id = @next_id
   @next_id += 1
-  _ = @undecided.put(id, ())
+  _ = @strangers.put(id, ())
   id
 }
 
@@ -78,7 +79,7 @@ fn Hall.settle(edit self, id: Int) -> Bool {
   claim result == (old self).has(id) and @settled.has(id) == result
   claim @differs_only_at(old self, id)
 
-  if @undecided.remove(id) is not none { @settled.add(id) }
+  if @strangers.remove(id) is not none { @settled.add(id) }
   @settled.has(id)
 }
 
@@ -86,14 +87,14 @@ fn Hall.release(edit self, id: Int) {
   claim not @has(id) and @differs_only_at(old self, id)
 
   @settled.swap_remove(id)
-  _ = @undecided.remove(id)
+  _ = @strangers.remove(id)
 }
 
 spec fn Hall.differs_only_at(self, before: Hall, id: Int) -> Bool {
   @room == before.room and @next_id == before.next_id and every other: Int {
     if other != id {
       @settled.has(other) == before.settled.has(other)
-        and @undecided.has(other) == before.undecided.has(other)
+        and @strangers.has(other) == before.strangers.has(other)
     }
   }
 }

@@ -37,7 +37,7 @@ pub type Session {
 pub fn Session.new() -> Session { Session {} }
 
 // Whether the caller has yet to sign in or watch.
-pub fn Session.is_undecided(self) -> Bool { @role is :visitor and @view is none }
+pub fn Session.is_stranger(self) -> Bool { @role is :visitor and @view is none }
 
 // Keeps the caller's view current until their next request begins, if they're watching.
 pub fn Session.follow_until_request(edit self, edit connection: Connection) {
@@ -169,7 +169,7 @@ fn Session.take_role(edit self, take role: Role) {
 }
 
 fn Session.watch(edit self, take view: View) {
-  if @is_undecided() { @place = places.take_place(:onlookers) }
+  if @is_stranger() { @place = places.take_place(:onlookers) }
   @view = view
 }
 

@@ -9,8 +9,8 @@ import ./refusal { Refusal }
 import ./seats { Seat }
 import ./session { Session, Setup }
 
-// How long a new caller has to sign in or watch.
-const time_to_decide = 10s
+// How long a stranger has to sign in or watch.
+const stranger_time_limit = 10s
 
 const full_warnings = rate.Rate { name: "warnings of a full server", n: 1, per: 1m }
 
@@ -43,7 +43,7 @@ pub fn handle_connection(edit connection: Connection, setup: Setup) {
     }
 
     // A caller who lost their seat while their request was being read isn't told that it worked.
-    if not visit.session.is_undecided() and not visit.seat.settle() { fail listener.EndReason.idle }
+    if not visit.session.is_stranger() and not visit.seat.settle() { fail listener.EndReason.idle }
 
     // Updates go first, so that a reply tells the caller that their view is up to date.
     visit.session.send_updates(edit connection)
@@ -66,11 +66,11 @@ fn Visit.send(self, edit connection: Connection, reply: Reply) {
   })
 }
 
-// Runs a read or a write, and ends the connection if an undecided caller's time runs out or they
-// lose their seat.
+// Runs a read or a write, and ends the connection if a stranger's time runs out or they lose their
+// seat.
 fn Visit.in_time<T: Owned>(self, transfer: fn() -> T fails listener.EndReason) -> T {
-  if not @session.is_undecided() { return transfer() }
-  time_left = @let_in_at + time_to_decide - Clock.monotonic()
+  if not @session.is_stranger() { return transfer() }
+  time_left = @let_in_at + stranger_time_limit - Clock.monotonic()
 
   // A busy caller may never make it wait.
   if time_left <= 0s or @seat.is_lost() { fail listener.EndReason.idle }

@@ -129,7 +129,7 @@ test "onlookers leave the rest of the room even to callers who share their addre
   })
 }
 
-// ## Callers who neither sign in nor watch
+// ## Strangers, who neither sign in nor watch
 
 test "a caller has ten seconds to sign in or watch, and may then watch for ever" {
   with_room(40, tokens => {
