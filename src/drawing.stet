@@ -6,9 +6,9 @@ import ./paint { Amount, Ration }
 import ./painters { Badge, Name }
 import ./picture { Dot }
 import ./refusal { Refusal }
+import ./removal
 import ./shapes { Shape }
 import ./state { State }
-import ./strikes
 import ./tile { Color, Revision }
 
 pub data Stroke { shape: Shape, color: Color }
@@ -159,18 +159,7 @@ pub fn undo(edit state: State, badge: Badge, id: StrokeId) {
   }
 
   // Whatever the id, nobody else loses a mark, or has a pixel changed where theirs is the latest.
-  claim if (old state).is_consistent() {
-    every point: Point {
-      every at: Revision {
-        if (old state).history.mark(point, at) is some(mark) and mark.painter != badge.name {
-          state.history.mark(point, at) == some(mark)
-            and if (old state).history.has_no_mark_after(point, at) {
-              state.picture.color_at(point) == mark.color
-            }
-        }
-      }
-    }
-  }
+  claim if (old state).is_consistent() { removal.spares_all_but(badge.name, old state, state) }
 
   state.painters.check_badge(badge)
   key = (badge.name, id.time, id.revision)
@@ -181,5 +170,5 @@ pub fn undo(edit state: State, badge: Badge, id: StrokeId) {
   }
 
   // This takes a revision even if the whole stroke was struck, so that versions don't show that.
-  strikes.repaint(edit state.picture, state.history, uncovered)
+  removal.repaint(edit state.picture, state.history, uncovered)
 }

@@ -6,7 +6,7 @@ import server/store
 import ./geometry { Area, Point, whole_canvas }
 import ./history { History, Mark, StrokeKey }
 import ./painters { Name }
-import ./picture { Dot, Picture }
+import ./removal
 import ./state { State }
 import ./tile { Revision }
 
@@ -40,12 +40,21 @@ pub spec fn Strike.covers(self, point: Point, mark: Mark, revision: Revision) ->
   @target.covers(point, mark) and revision <= @last_revision
 }
 
+// Whether none of the marks that it covers is in `history`.
+spec fn Strike.has_left_none(self, history: History) -> Bool {
+  every point: Point {
+    every at: Revision {
+      if history.mark(point, at) is some(mark) { not @covers(point, mark, at) }
+    }
+  }
+}
+
 // Whether the batches that are still to come won't look at a stroke.
 spec fn Strike.has_passed(self, key: StrokeKey) -> Bool {
   @under_way_since is none or (@resume_after is some(last) and not (last < key))
 }
 
-// Whether it has left behind none of the marks that it covers.
+// Whether each mark that it covers is either gone, or in a stroke that it has yet to reach.
 pub spec fn Strike.has_missed_nothing(self, history: History) -> Bool {
   (if @resume_after is some(last) { last.0 == @target.painter }) and every point: Point {
     every at: Revision {
@@ -100,11 +109,7 @@ pub fn outcome(state: State, id: Str) -> Int? {
 
   // Once a strike is said to be finished, none of the marks that it covers is left.
   claim if state.is_consistent() and result is not none {
-    state.strikes.row(id) is some(order) and every point: Point {
-      every at: Revision {
-        if state.history.mark(point, at) is some(mark) { not order.covers(point, mark, at) }
-      }
-    }
+    state.strikes.row(id) is some(order) and order.has_left_none(state.history)
   }
 
   strike = find(state, id)
@@ -127,17 +132,7 @@ pub fn run_batch(edit state: State, id: Str, batch_size: BatchSize = pixels_per_
 
   // A strike never disturbs a pixel whose latest mark is someone else's.
   claim if (old state).is_consistent() and (old state).strikes.row(id) is some(order) {
-    every point: Point {
-      every at: Revision {
-        if (old state).history.mark(point, at) is some(mark)
-            and mark.painter != order.target.painter {
-          state.history.mark(point, at) == some(mark)
-            and if (old state).history.has_no_mark_after(point, at) {
-              state.picture.color_at(point) == mark.color
-            }
-        }
-      }
-    }
+    removal.spares_all_but(order.target.painter, old state, state)
   }
 
   // It never removes a mark or changes a pixel outside its area.
@@ -164,7 +159,10 @@ pub fn run_batch(edit state: State, id: Str, batch_size: BatchSize = pixels_per_
 
   // Revisions show in tiles' versions, so empty ones would tell viewers how much the painter has
   // drawn outside the area.
-  if not uncovered.is_empty() { repaint(edit state.picture, state.history, uncovered) }
+  if not uncovered.is_empty() {
+    removal.repaint(edit state.picture, state.history, uncovered)
+  }
+
   state.strikes.put(id, strike)
 }
 
@@ -191,11 +189,7 @@ pub proof fn batches_add_up(order: Strike, first: History, second: History, thir
 pub spec fn Strike.is_all_that_happened(self, before: State, after: State) -> Bool {
   @last_revision == before.picture.revision()
     and @explains(before.history, after.history)
-    and every point: Point {
-      every at: Revision {
-        if after.history.mark(point, at) is some(mark) { not @covers(point, mark, at) }
-      }
-    }
+    and @has_left_none(after.history)
 }
 
 spec fn differs_only_on(points: [Point], before: History, after: History) -> Bool {
@@ -245,30 +239,4 @@ fn Strike.remove_batch(edit self, edit history: History, batch_size: BatchSize) 
   @marks_removed += uncovered.size
   if keys.is_empty() { @under_way_since = none }
   uncovered
-}
-
-// Shows the latest surviving mark at each of the points.
-pub fn repaint(edit picture: Picture, history: History, points: [Point]) {
-  claim picture.revision() == (old picture).revision() + 1
-  claim picture.extends(old picture) and if (old picture).is_valid() { picture.is_valid() }
-  claim every point: Point {
-    if points.has(point) {
-      history.is_top_color(point, picture.color_at(point))
-    } else {
-      picture.color_at(point) == (old picture).color_at(point)
-    }
-  }
-
-  distinct_points = Set.of(points).keys()
-  prove every point: Point { distinct_points.has(point) == points.has(point) }
-  var dots = List<Dot>()
-  for done, point in distinct_points {
-    invariant dots.size == done
-    invariant every i in 0..done { dots[i].point == distinct_points[i] }
-    invariant every dot in dots { history.is_top_color(dot.point, dot.color) }
-
-    dots.push(Dot { point, color: history.top_color(point) })
-  }
-
-  _ = picture.show(dots)
 }
