@@ -1,4 +1,4 @@
-// Places on the canvas, which is 65,536 pixels each way with (0, 0) at the top left.
+// Points on the canvas, which is 65,536 pixels each way with (0, 0) at the top left.
 //
 // The picture is saved and sent in square tiles. Tiles are grouped into regions, so that a viewer
 // has only a few things to check for changes.
@@ -20,7 +20,7 @@ pub data Point is Ordered { x: Coordinate, y: Coordinate }
 pub data TileKey is Ordered { column: TileCoordinate, row: TileCoordinate }
 pub data RegionKey is Ordered { column: Int, row: Int }
 
-// Returns none for a place that's off the canvas.
+// Returns none for a point that's off the canvas.
 fn Point.of(x: Int, y: Int) -> Point? { Point { x: try Coordinate.of(x), y: try Coordinate.of(y) } }
 
 pub fn Point.tile(self) -> TileKey { TileKey { column: @x / tile_size, row: @y / tile_size } }

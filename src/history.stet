@@ -19,7 +19,7 @@ data Footprint { points: List<Point> }
 
 pub type History {
   // A pixel's marks are ordered by revision and not by time, since times can tie or go back.
-  marks: store.Table<(Point, Revision), Mark, store.OnDisk> = store.Table(),
+  marks: store.Table<MarkKey, Mark, store.OnDisk> = store.Table(),
   strokes: store.Table<StrokeKey, Footprint, store.OnDisk> = store.Table(),
 }
 
@@ -139,7 +139,8 @@ pub fn History.remove_marks(edit self, key: StrokeKey, area: Area) -> List<Point
   removed
 }
 
-pub spec fn is_between(
+// Whether a stroke is this painter's, is in the span, and follows `after`.
+pub spec fn is_left_in_span(
   key: StrokeKey,
   painter: Name,
   from: Moment,
@@ -169,7 +170,7 @@ pub fn History.strokes_between(
   // None is skipped, and none is given again.
   spec is_own_cursor = if after is some(last) { last.0 == painter }
   claim if is_own_cursor {
-    every key in result { is_between(key, painter, from, until, after) }
+    every key in result { is_left_in_span(key, painter, from, until, after) }
   }
 
   claim every key: StrokeKey {
@@ -177,7 +178,7 @@ pub fn History.strokes_between(
         and enough_pixels > 0
         and @footprint(key) is not none
         and key.2 <= last_revision
-        and is_between(key, painter, from, until, after) {
+        and is_left_in_span(key, painter, from, until, after) {
       result.has(key) or (result.size > 0 and every listed in result { listed < key })
     }
   }
@@ -185,7 +186,7 @@ pub fn History.strokes_between(
   in_span = @strokes.all().under(painter).from((painter, from)).through((painter, until))
   prove every key: StrokeKey {
     (in_span.plan.rows.get(key) is not none)
-      == (@footprint(key) is not none and is_between(key, painter, from, until, none))
+      == (@footprint(key) is not none and is_left_in_span(key, painter, from, until, none))
   } by {
     time_bounds_keys(painter, from, key)
     time_bounds_keys(painter, until, key)
@@ -195,7 +196,7 @@ pub fn History.strokes_between(
   prove every key: StrokeKey {
     if is_own_cursor {
       (left.plan.rows.get(key) is not none)
-        == (@footprint(key) is not none and is_between(key, painter, from, until, after))
+        == (@footprint(key) is not none and is_left_in_span(key, painter, from, until, after))
     }
   } by {
     if after is some(last) { key_bounds_keys(last, key) }

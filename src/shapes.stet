@@ -17,7 +17,7 @@ pub spec fn Shape.covers(self, picture: Picture, points: [Point]) -> Bool {
   points.all_distinct(point => point) and match self {
     :dot(point) => points == [point]
     :line(from, to) => points.size <= 4096 and is_line(from, to, points)
-    :fill(start, limit) => points.size <= limit and is_area(picture, start, points)
+    :fill(start, limit) => points.size <= limit and is_fill(picture, start, points)
   }
 }
 
@@ -120,7 +120,7 @@ spec fn is_reached(picture: Picture, start: Point, points: [Point]) -> Bool {
   }
 }
 
-spec fn is_area(picture: Picture, start: Point, points: [Point]) -> Bool {
+spec fn is_fill(picture: Picture, start: Point, points: [Point]) -> Bool {
   holds_paint(picture, start, points)
     and is_reached(picture, start, points)
     and every point in points { picture.color_at(point) == picture.color_at(start) }
@@ -129,7 +129,7 @@ spec fn is_area(picture: Picture, start: Point, points: [Point]) -> Bool {
 // Returns the pixels of `start`'s color that are joined to it by their sides.
 fn flood(picture: Picture, start: Point, limit: FillLimit) -> List<Point> {
   claim if succeeds {
-    result.size <= limit and is_area(picture, start, result) and result.all_distinct(point => point)
+    result.size <= limit and is_fill(picture, start, result) and result.all_distinct(point => point)
   }
 
   claim if fails {
@@ -140,60 +140,60 @@ fn flood(picture: Picture, start: Point, limit: FillLimit) -> List<Point> {
 
   var cache = TileCache {}
   color = cache.color_at(picture, start)
-  var area = Set.of([start]), unexplored: List<Point> = [start]
+  var filled = Set.of([start]), unexplored: List<Point> = [start]
   while unexplored.pop() is some(point) {
-    invariant cache.agrees_with(picture) and area.has(start) and area.size <= limit
-    invariant every waiting in unexplored { area.has(waiting) }
-    invariant every found in area { picture.color_at(found) == color }
+    invariant cache.agrees_with(picture) and filled.has(start) and filled.size <= limit
+    invariant every waiting in unexplored { filled.has(waiting) }
+    invariant every found in filled { picture.color_at(found) == color }
     invariant every basin: List<Point> {
       if holds_paint(picture, start, basin) {
-        every found in area { basin.has(found) }
+        every found in filled { basin.has(found) }
       }
     }
 
-    invariant every found in area {
-      unexplored.has(found) or is_explored(picture, color, area, found)
+    invariant every found in filled {
+      unexplored.has(found) or is_explored(picture, color, filled, found)
     }
 
     neighbors = point.neighbors()
     for done, neighbor in neighbors {
-      invariant cache.agrees_with(picture) and area.has(start) and area.has(point)
-      invariant every waiting in unexplored { area.has(waiting) }
-      invariant every found in area { picture.color_at(found) == color }
+      invariant cache.agrees_with(picture) and filled.has(start) and filled.has(point)
+      invariant every waiting in unexplored { filled.has(waiting) }
+      invariant every found in filled { picture.color_at(found) == color }
       invariant every basin: List<Point> {
         if holds_paint(picture, start, basin) {
-          every found in area { basin.has(found) }
+          every found in filled { basin.has(found) }
         }
       }
 
-      invariant every found in area {
-        found == point or unexplored.has(found) or is_explored(picture, color, area, found)
+      invariant every found in filled {
+        found == point or unexplored.has(found) or is_explored(picture, color, filled, found)
       }
 
       invariant every i in 0..done {
-        picture.color_at(neighbors[i]) != color or area.has(neighbors[i])
+        picture.color_at(neighbors[i]) != color or filled.has(neighbors[i])
       }
 
-      if cache.color_at(picture, neighbor) == color and area.add(neighbor) {
+      if cache.color_at(picture, neighbor) == color and filled.add(neighbor) {
         unexplored.push(neighbor)
       }
     }
 
     prove every basin: List<Point> {
-      if holds_paint(picture, start, basin) { area.size <= basin.size }
+      if holds_paint(picture, start, basin) { filled.size <= basin.size }
     } by {
-      pigeonhole(area.keys(), found => found, basin)
+      pigeonhole(filled.keys(), found => found, basin)
     }
 
-    if area.size > limit { fail Refusal.too_large }
+    if filled.size > limit { fail Refusal.too_large }
   }
 
-  area.keys()
+  filled.keys()
 }
 
-spec fn is_explored(picture: Picture, color: Color, area: Set<Point>, point: Point) -> Bool {
+spec fn is_explored(picture: Picture, color: Color, filled: Set<Point>, point: Point) -> Bool {
   every next: Point {
-    if next.touches(point) and picture.color_at(next) == color { area.has(next) }
+    if next.touches(point) and picture.color_at(next) == color { filled.has(next) }
   }
 }
 

@@ -44,7 +44,7 @@ test "a fill crosses tiles, but doesn't leak through a diagonal" {
   expect flood(ring, at(31, 30), 4).sorted() == [at(31, 30), at(32, 30)]
 }
 
-test "a fill is refused if its area is over the limit, even by a pixel" {
+test "a fill is refused if it would be over the limit, even by a pixel" {
   ring = walls(at(30, 30), [".##.", "#..#", "#..#", ".##."])
   expect flood(ring, at(31, 31), 3) fails :too_large
   expect flood(ring, at(30, 30), 4096) fails :too_large

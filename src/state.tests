@@ -96,16 +96,16 @@ fn Model.undo(edit self, painter: Str) -> Bool {
 
 fn Model.fill(edit self, painter: Str, color: u8, start: Place, limit: Int) -> Int? {
   colors = @colors()
-  var area = Set<Place>(), edge = Set.of([start])
+  var filled = Set<Place>(), edge = Set.of([start])
   while not edge.is_empty() {
-    area.add_all(edge)
-    if area.size > limit { return none }
+    filled.add_all(edge)
+    if filled.size > limit { return none }
     around = edge.keys().flat_map(((x, y)) => [(x + 1, y), (x - 1, y), (x, y + 1), (x, y - 1)])
     alike = around.filter(place => (colors.get(place) else 0) == (colors.get(start) else 0))
-    edge = Set.of(alike).difference(area)
+    edge = Set.of(alike).difference(filled)
   }
 
-  @draw(painter, color, area.keys())
+  @draw(painter, color, filled.keys())
 }
 
 // ## The real thing, from a request's bytes to a client's screen

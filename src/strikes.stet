@@ -33,6 +33,7 @@ pub data Strike {
   under_way_since: Moment?,  // none once the strike is finished
 }
 
+// Data folders have this field under its first name, from when it gave the next batch's time.
 pub Strike is store.Row { under_way_since as "next_batch" }
 
 // Whether a mark that was painted at `revision` is one that this strike is to remove.

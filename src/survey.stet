@@ -26,15 +26,16 @@ pub type Survey {
   pub readonly first_left_out: Name? = none,
 }
   claim @tallies.is_valid()
-  claim every entry in @tallies.entries() { is_between(@query.after, entry.key, @first_left_out) }
+  claim every entry in @tallies.entries() { is_on_page(@query.after, entry.key, @first_left_out) }
   claim @tallies.size <= 100 and if @first_left_out is not none { @tallies.size == 100 }
 
-fn is_between(after: Str, painter: Name, end: Name?) -> Bool {
+// Whether a name belongs on the page that follows `after` and stops before `end`.
+fn is_on_page(after: Str, painter: Name, end: Name?) -> Bool {
   after < painter and not (end is some(name) and name <= painter)
 }
 
 fn Survey.includes(self, painter: Name) -> Bool {
-  is_between(@query.after, painter, @first_left_out)
+  is_on_page(@query.after, painter, @first_left_out)
 }
 
 spec fn Survey.marks_of(self, painter: Name) -> Int { @tallies.get(painter)?.marks else 0 }
